@@ -1,0 +1,57 @@
+// The messages that the supervisor and the devices exchange. Each is one line of text, in a UDP
+// datagram of its own.
+
+const name_bytes = ascii_set_where(c => c is 'a'..='z' | 'A'..='Z' | '0'..='9' | '-' | '_' | '.')
+
+// An order has to fit in one datagram, with its valve's name.
+const max_name_size = 64
+
+// The name of a sensor or a valve. It's one word of a message, and is safe to print.
+pub type Name = Text
+  where is_name(it), "must be 1 to 64 letters, digits, dots, dashes or underscores"
+
+fn is_name(text: Str) -> Bool {
+  1 <= text.size <= max_name_size and text.bytes.all(byte => name_bytes.has(byte))
+}
+
+pub type Valve = main | branch(name: Text)
+
+pub fn Valve.named(name: Str) -> Valve {
+  if name == "main" { :main } else { :branch(name) }
+}
+
+pub Valve is Shown {
+  fn text(self) -> Text {
+    match self {
+      :main => "main"
+      :branch(name) => name
+    }
+  }
+}
+
+// An order to close a valve. `run` is drawn at random when the program starts, so that a reply from
+// before a restart can't pass for a new one. `number` counts the orders of that run.
+pub data Order { valve: Valve, run: u64, number: u64 }
+
+pub type Message = leak(sensor: Name) | closed(Order)
+
+pub fn Order.message(self) -> Text { "close {@valve} {@id()}\n" }
+
+pub fn Order.id(self) -> Text { "{@run}-{@number}" }
+
+// Reads `leak SENSOR` or `closed VALVE ID`, and returns none for anything else.
+pub fn parse(datagram: [u8]) -> Message? {
+  text = try datagram.utf8()
+  match text.words().list()[..] {
+    ["leak", sensor] if is_name(sensor) => :leak(sensor)
+    ["closed", valve, id] if is_name(valve) => {
+      (run, some(number)) = id.cut('-') else return none
+      :closed(Order {
+        valve: Valve.named(valve),
+        run: try run.to_u64(),
+        number: try number.to_u64(),
+      })
+    }
+    else => none
+  }
+}
