@@ -1,0 +1,76 @@
+const laundry = Zone.branch("laundry")
+const kitchen = Zone.branch("kitchen")
+
+fn new_supervisor() -> Supervisor { Supervisor(Policy { attempts: 2, timeout: 1s }, run: 7) }
+
+fn at(elapsed: Duration) -> MonotonicTime { MonotonicTime.distant_past() + elapsed }
+
+fn order_for(valve: Str, number: u64) -> Order {
+  Order { valve: Valve.named(valve), run: 7, number }
+}
+
+test "a confirmation ends the closure, and the next leak gets a new order" {
+  var supervisor = new_supervisor()
+  expect supervisor.report_leak(laundry, at(0s)) == :start(order_for("laundry", 1))
+  expect supervisor.confirm(order_for("laundry", 1)) == laundry
+  expect supervisor.check_deadline(laundry, at(1h)) is none
+
+  expect supervisor.report_leak(laundry, at(1h)) == :start(order_for("laundry", 2))
+  expect supervisor.confirm(order_for("laundry", 1)) is none
+  expect supervisor.pending_zones() == [laundry]
+}
+
+test "silence leads to a retry, the main and an alarm, however often the sensor repeats" {
+  var supervisor = new_supervisor()
+  _ = supervisor.report_leak(laundry, at(0s))
+  expected: List<Decision> = [
+    :retry(order_for("laundry", 1), 2),
+    :escalate(order_for("main", 2)),
+    :retry(order_for("main", 2), 2),
+    :alarm(order_for("main", 2)),
+  ]
+
+  for index, decision in expected {
+    deadline = at(1s * (index + 1))
+    expect supervisor.report_leak(laundry, deadline - 1ms) == :already_closing
+    expect supervisor.next_deadline() == deadline
+    expect supervisor.check_deadline(laundry, deadline - 1us) is none
+    expect supervisor.check_deadline(laundry, deadline) == decision
+  }
+
+  expect supervisor.pending_zones().is_empty()
+}
+
+test "a reply with the wrong valve, run or number counts for nothing" {
+  var supervisor = new_supervisor()
+  _ = supervisor.report_leak(laundry, at(0s))
+  _ = supervisor.report_leak(kitchen, at(0s))
+  reply = each(order_for("kitchen", 1), order_for("main", 1), order_for("laundry", 3), Order {
+    ..order_for("laundry", 1),
+    run: 6,
+  })
+
+  expect supervisor.confirm(reply) is none
+  expect supervisor.pending_zones() == [laundry, kitchen]
+}
+
+test "a branch that answers after the escalation doesn't call off the main" {
+  var supervisor = new_supervisor()
+  _ = supervisor.report_leak(laundry, at(0s))
+  _ = supervisor.check_deadline(laundry, at(1s))
+  _ = supervisor.check_deadline(laundry, at(2s))
+  expect supervisor.confirm(order_for("laundry", 1)) is none
+  expect supervisor.confirm(order_for("main", 2)) == laundry
+}
+
+test "a long pause uses up only one try" {
+  var supervisor = new_supervisor()
+  _ = supervisor.report_leak(laundry, at(0s))
+  expect supervisor.check_deadline(laundry, at(1h)) == :retry(order_for("laundry", 1), 2)
+  expect supervisor.next_deadline() == at(1h + 1s)
+}
+
+test "an unlisted sensor's leak goes straight to the main" {
+  var supervisor = new_supervisor()
+  expect supervisor.report_leak(:unlisted, at(0s)) == :start(order_for("main", 1))
+}
