@@ -1,0 +1,50 @@
+fn laundry() -> Branch {
+  Branch { valve: "laundry", address: "10.0.0.2:7402", sensors: ["washer", "sink"] }
+}
+
+fn file_with(branches: List<Branch>) -> HouseFile {
+  HouseFile { listen: "0.0.0.0:7400", main: "10.0.0.1:7401", branches }
+}
+
+fn refusal(file: HouseFile) -> Text {
+  _ = House(file) catch e { return "{e}" }
+  "accepted"
+}
+
+test "sensors lead to their branch, and valves to their address" {
+  kitchen = Branch { valve: "kitchen", address: "10.0.0.3:7403", sensors: ["fridge"] }
+  house = House(file_with([laundry(), kitchen]))
+  expect house.zone_of("washer") == :branch("laundry")
+  expect house.zone_of("sink") == :branch("laundry")
+  expect house.zone_of("fridge") == :branch("kitchen")
+  expect house.zone_of("attic") == :unlisted
+  expect house.address_of(:main).port == 7401
+  expect house.address_of(:branch("kitchen")).port == 7403
+}
+
+test "a name means one device" {
+  expect refusal(file_with([laundry(), laundry()])).contains("two valves are named laundry")
+  expect refusal(file_with([Branch { ..laundry(), valve: "main" }]))
+    .contains("two valves are named main")
+  expect refusal(file_with([laundry(), Branch { ..laundry(), valve: "kitchen" }]))
+    .contains("the sensor washer is listed twice")
+}
+
+test "an address has to be an IPv4 address and a port" {
+  addresses: List<Setting> = [
+    "", "10.0.0.2", "10.0.0.2:0", "10.0.0.2:65536", "valve.lan:1", "[::1]:1",
+  ]
+  for address in addresses {
+    files = [
+      file_with([Branch { ..laundry(), address }]),
+      HouseFile { ..file_with([]), main: address },
+      HouseFile { ..file_with([]), listen: address },
+    ]
+    for file in files {
+      expect refusal(file).contains("isn't an IPv4 address and a port")
+    }
+  }
+}
+
+expect refusal(HouseFile { ..file_with([]), listen: "127.0.0.1:7400" })
+  .contains("the valve main can't be reached")
