@@ -1,0 +1,94 @@
+// Plays a house's sensors and valves for the real main, on a simulated network and clock.
+
+import net
+import sim
+import tasks
+import server/scenarios { HostProcess, becomes_true, start_command }
+
+pub const house_json = """
+  \{
+    "listen": "127.0.0.1:7400",
+    "main": "127.0.0.1:7401",
+    "branches": [
+      \{"valve": "laundry", "address": "127.0.0.1:7402", "sensors": ["washer", "tub"]},
+      \{"valve": "kitchen", "address": "127.0.0.1:7403", "sensors": ["sink"]}
+    ]
+  }
+  """
+
+pub table FakeValve | port: net.Port {
+  main              | 7401
+  laundry           | 7402
+  kitchen           | 7403
+}
+
+// A valve ignores its first `misses` messages, and answers each later one once for each delay.
+pub data Manner { misses: Int = 0, delays: List<Duration> = [0s] }
+
+pub const prompt = Manner {}
+pub const silent = Manner { delays: [] }
+
+pub data Heard { valve: FakeValve, id: Text, at: MonotonicTime }
+
+pub type Recording { orders: List<Heard> = [] }
+
+pub shared port Valves = Recording { record, heard_by }
+
+pub fn Recording.new() -> Recording { Recording {} }
+
+pub fn Recording.record(edit self, take heard: Heard) { @orders.push(heard) }
+
+pub fn Recording.heard_by(self, valve: FakeValve) -> List<Heard> {
+  @orders.filter(heard => heard.valve == valve)
+}
+
+// Sends the supervisor a message, as a device would.
+pub fn tell(message: [u8]) {
+  socket = net.listen_udp("127.0.0.1", 0) catch _ { panic("a device has no socket") }
+  expect Udp.send(socket, "127.0.0.1", 7400, message) is :sent
+}
+
+// Starts the command, and runs the story while the valves behave as they're told.
+pub fn with_valves(
+  main: Manner = prompt,
+  laundry: Manner = prompt,
+  kitchen: Manner = prompt,
+  story: fn(HostProcess),
+) {
+  sim.set_max_delay(0ms)
+  valves = [(FakeValve.main, main), (FakeValve.laundry, laundry), (FakeValve.kitchen, kitchen)]
+  tasks.cancel_when(
+    () => story(start_supervisor()),
+    () => {
+      tasks.each_index(valves.size, index => play_valve(valves[index].0, valves[index].1))
+    },
+  )
+}
+
+pub fn start_supervisor() -> HostProcess {
+  process = start_command("house.json --timeout 1s")
+  expect becomes_true(1s, () => process.stdout().contains("watching for leaks"))
+  process
+}
+
+fn play_valve(valve: FakeValve, manner: Manner) {
+  socket = net.listen_udp("127.0.0.1", valve.port) catch _ { panic("a valve's port is taken") }
+  tasks.workers<Text>(
+    () => next_order_id(valve, socket),
+    id => {
+      Valves.record(Heard { valve, id, at: Clock.monotonic() })
+      if Valves.heard_by(valve).size <= manner.misses { return }
+      tasks.each_index(manner.delays.size, index => {
+        if tasks.sleep(manner.delays[index]) is :woke { tell("closed {valve.name} {id}\n") }
+      })
+    },
+  )
+}
+
+fn next_order_id(valve: FakeValve, socket: net.Socket) -> tasks.Next<Text> {
+  var datagram = List<u8>()
+  if Udp.receive(socket, edit datagram, 1000) is not :ok(_, _) { return :done }
+  text = datagram.utf8_lossy()
+  id = text.strip_prefix("close {valve.name} ") else panic("a valve got another's order")
+  :ok(id.trim())
+}

@@ -1,0 +1,163 @@
+// These run the real main against played devices. Each valve gets three tries of one second.
+
+import tasks
+import server/scenarios { HostProcess, run_command, wait, write_file }
+import ./devices {
+  FakeValve, Manner, Recording, Valves, house_json, silent, start_supervisor, tell, with_valves,
+}
+
+with scenarios, Valves = Recording.new()
+
+fn in_house(scene: fn()) {
+  scenarios.run(main, autostart: false, files: [("house.json", house_json)], scene)
+}
+
+// When the valve got each of its messages, in milliseconds from `start`.
+fn order_times(valve: FakeValve, start: MonotonicTime) -> List<Int> {
+  Valves.heard_by(valve).map(heard => (heard.at - start).ms())
+}
+
+// What was printed after the first line, without the times and the random part of the orders' ids.
+fn events(process: HostProcess) -> List<Text> {
+  process.stdout().lines()[1..].map(line => {
+    event = line.cut(' ').1 else panic("a line begins with the time")
+    (start, some(id)) = event.cut_text("(order ") else return "{event}"
+    "{start}(order {id.cut('-').1 else panic("an id has two parts")}"
+  })
+}
+
+test "a leak closes its own branch, and nothing else" {
+  in_house(() => with_valves(process => {
+    start = Clock.monotonic()
+    tell("leak washer")
+    wait(10s)
+    expect events(process) == [
+      "laundry: LEAK at washer",
+      "laundry: closing the laundry valve (order 1)",
+      "laundry: CLOSED the laundry valve (order 1)",
+    ]
+    expect order_times(:laundry, start) == [0]
+    expect Valves.heard_by(:kitchen).is_empty() and Valves.heard_by(:main).is_empty()
+  }))
+}
+
+test "a valve that answers late, or only its last try, spares the main" {
+  manner = each(Manner { misses: 2 }, Manner { delays: [2900ms] })
+  in_house(() => with_valves(laundry: manner, process => {
+    start = Clock.monotonic()
+    tell("leak washer")
+    wait(10s)
+    expect order_times(:laundry, start) == [0, 1000, 2000]
+    expect Valves.heard_by(:main).is_empty()
+    expect process.stdout().count("CLOSED the laundry valve") == 1
+  }))
+}
+
+test "silence leads to the main, and then to an alarm, and the watch goes on" {
+  in_house(() => with_valves(main: silent, laundry: silent, process => {
+    start = Clock.monotonic()
+    tell("leak washer")
+    wait(10s)
+    expect order_times(:main, start) == [3000, 4000, 5000]
+    expect events(process) == [
+      "laundry: LEAK at washer",
+      "laundry: closing the laundry valve (order 1)",
+      "laundry: no answer, try 2 for the laundry valve (order 1)",
+      "laundry: no answer, try 3 for the laundry valve (order 1)",
+      "laundry: out of tries, closing the main valve (order 2)",
+      "laundry: no answer, try 2 for the main valve (order 2)",
+      "laundry: no answer, try 3 for the main valve (order 2)",
+      "laundry: ALARM: the main valve (order 2) never answered. SHUT OFF THE WATER BY HAND.",
+    ]
+
+    tell("leak washer")
+    wait(10s)
+    expect process.stdout().count("ALARM") == 2
+  }))
+}
+
+test "a stalled valve delays no other, and chattering sensors don't delay the main" {
+  in_house(() => with_valves(laundry: silent, process => {
+    start = Clock.monotonic()
+    _ = tasks.all(
+      () => for _ in 0..20 {
+        tell("leak washer")
+        wait(130ms)
+      },
+      () => for _ in 0..20 {
+        tell("leak tub")
+        tell([0xff])
+        wait(70ms)
+      },
+      () => {
+        wait(500ms)
+        tell("leak sink")
+      },
+    )
+    wait(10s)
+    expect order_times(:kitchen, start) == [500]
+    expect order_times(:laundry, start) == [0, 1000, 2000]
+    expect order_times(:main, start) == [3000]
+    expect process.stdout().contains("laundry: CLOSED the main valve")
+  }))
+}
+
+test "a second answer to an old order doesn't confirm the next one" {
+  in_house(() => with_valves(laundry: silent, process => {
+    tell("leak washer")
+    wait(100ms)
+    reply = "closed laundry {Valves.heard_by(:laundry)[0].id}"
+    for message in [reply, "leak washer", reply] {
+      tell(message)
+      wait(100ms)
+    }
+
+    wait(10s)
+    expect process.stdout().count("CLOSED the laundry valve") == 1
+    expect process.stdout().count("ignored a reply") == 1
+    expect Valves.heard_by(:main).size == 1
+  }))
+}
+
+test "an answer from before a restart confirms nothing" {
+  in_house(() => with_valves(laundry: silent, first => {
+    tell("leak washer")
+    wait(100ms)
+    first.signal(:kill)
+    _ = first.wait_for_exit(1s)
+
+    second = start_supervisor()
+    tell("leak washer")
+    wait(100ms)
+    tell("closed laundry {Valves.heard_by(:laundry)[0].id}")
+    wait(10s)
+    expect second.stdout().contains("ignored a reply")
+    expect second.stdout().contains("CLOSED the main valve")
+  }))
+}
+
+test "a sensor that isn't in the file closes the main" {
+  in_house(() => with_valves(process => {
+    tell("leak attic")
+    wait(1s)
+    expect events(process).last() == "unlisted sensor: CLOSED the main valve (order 1)"
+  }))
+}
+
+test "it refuses to start with a bad option, a bad file or a port that's taken" {
+  (arguments, complaint) = each(
+    ("house.json --tries 0", "must be at least 1"),
+    ("house.json --timeout 0s", "must be more than 0s"),
+    ("missing.json", "missing.json"),
+    ("misspelled.json", "Did you mean sensors?"),
+    ("spaced.json", "must be 1 to 64 letters"),
+    ("house.json", "7400"),
+  )
+  in_house(() => with_valves(_ => {
+    write_file("misspelled.json", house_json.replace("sensors", "sensor"))
+    write_file("spaced.json", house_json.replace("washer", "the washer"))
+    outcome = run_command(arguments)
+    expect outcome.exit_code == 2 and outcome.stdout == ""
+    expect outcome.stderr.contains(complaint)
+  }))
+}

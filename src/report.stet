@@ -1,0 +1,38 @@
+// What the homeowner is told: one line for each event.
+
+import ./protocol { Order }
+import ./supervisor { Decision, Zone }
+
+pub fn started(host: Str, port: Int) { say("watching for leaks on {host}:{port}") }
+
+pub fn leak(zone: Zone, sensor: Str) { say("{label(zone)}: LEAK at {sensor}") }
+
+pub fn decision(zone: Zone, decided: Decision) {
+  match decided {
+    :start(order) => say("{label(zone)}: closing {describe(order)}")
+    :retry(order, attempt) => say("{label(zone)}: no answer, try {attempt} for {describe(order)}")
+    :escalate(order) => say("{label(zone)}: out of tries, closing {describe(order)}")
+    :alarm(order) =>
+      say("{label(zone)}: ALARM: {describe(order)} never answered. SHUT OFF THE WATER BY HAND.")
+    :already_closing => {}
+  }
+}
+
+pub fn confirmation(zone: Zone, order: Order) { say("{label(zone)}: CLOSED {describe(order)}") }
+
+pub fn stale_reply(order: Order) { say("ignored a reply that isn't awaited: {describe(order)}") }
+
+pub fn unreadable_message() { say("ignored a message that couldn't be read") }
+
+pub fn send_failed(order: Order) { say("couldn't send to {describe(order)}") }
+
+fn label(zone: Zone) -> Text {
+  match zone {
+    :branch(name) => name
+    :unlisted => "unlisted sensor"
+  }
+}
+
+fn describe(order: Order) -> Text { "the {order.valve} valve (order {order.id()})" }
+
+fn say(line: Str) { Console.print("{Clock.now()} {line}") }
