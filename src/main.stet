@@ -2,8 +2,8 @@ import cli
 import io
 import net
 import settings
+import sockets
 import ./house { House, HouseFile }
-import ./report
 import ./supervisor { Attempts, Policy }
 import ./watch
 
@@ -25,12 +25,13 @@ fn main() -> u8 {
     return io.report(2, "leakguard: {e}")
   }
 
-  report.started(house.listen_host, house.listen_port.number())
-  watch.run(house, socket, Policy { attempts: options.tries, timeout: options.timeout }) catch e {
-    return io.report(1, "leakguard: {e}")
-  }
-
-  0
+  policy = Policy { attempts: options.tries, timeout: options.timeout }
+  sockets.receive_signals([:int, :term, :hup], signals => {
+    match watch.run(house, socket, signals, policy) {
+      :no_alarm => u8(0)
+      :alarm_raised => 1
+    }
+  })
 }
 
 fn load_house() -> House {

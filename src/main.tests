@@ -161,3 +161,73 @@ test "it refuses to start with a bad option, a bad file or a port that's taken" 
     expect outcome.stderr.contains(complaint)
   }))
 }
+
+test "with nothing pending, a signal stops it at once" {
+  in_house(() => with_valves(process => {
+    process.signal(each(:term, :int, :hup))
+    expect process.wait_for_exit(10ms) == 0
+    expect events(process) == ["stopping, with 0 closures to see through", "stopped"]
+  }))
+}
+
+test "a stop sees a closure through to the main, however often it's asked for" {
+  delay = each(0ms, 500ms, 3s)
+  (main_valve, exit_code, ending) =
+    each((Manner { misses: 2 }, 0, "laundry: CLOSED the main valve"), (silent, 1, "laundry: ALARM"))
+  in_house(() => with_valves(main: main_valve, laundry: silent, process => {
+    start = Clock.monotonic()
+    tell("leak washer")
+    wait(delay)
+    process.signal(:term)
+    for _ in 0..3 {
+      wait(100ms)
+      process.signal(:int)
+    }
+
+    expect process.wait_for_exit(6s) == exit_code
+    expect order_times(:laundry, start) == [0, 1000, 2000]
+    expect order_times(:main, start) == [3000, 4000, 5000]
+    expect process.stdout().contains(ending)
+  }))
+}
+
+test "a leak that begins during a stop is seen through too" {
+  in_house(() => with_valves(laundry: Manner { delays: [900ms] }, kitchen: silent, process => {
+    tell("leak washer")
+    process.signal(:term)
+    wait(500ms)
+    tell("leak sink")
+    expect process.wait_for_exit(4s) == 0
+    expect process.stdout().contains("laundry: CLOSED the laundry valve")
+    expect process.stdout().contains("kitchen: CLOSED the main valve")
+  }))
+}
+
+test "sensors that stay wet can't hold off a stop" {
+  in_house(() => with_valves(main: silent, laundry: silent, kitchen: silent, process => {
+    tell("leak washer")
+    process.signal(:term)
+    wait(3s)
+    for _ in 0..13 {
+      tell("leak washer")
+      tell("leak sink")
+      wait(500ms)
+    }
+
+    expect process.exit_code() == 1
+    expect process.stdout().count("ALARM") == 2
+    expect process.stdout().contains("laundry: still wet")
+  }))
+}
+
+test "a socket that fails raises an alarm, and pending closures still reach the main" {
+  in_house(() => {
+    process = start_supervisor()
+    tell("leak washer")
+    wait(100ms)
+    Udp.receive.answer_next(:closed)
+    expect process.wait_for_exit(10s) == 1
+    expect process.stdout().contains("ALARM: the socket failed")
+    expect process.stdout().contains("try 3 for the main valve")
+  })
+}

@@ -15,6 +15,7 @@ pub fn decision(zone: Zone, decided: Decision) {
     :alarm(order) =>
       say("{label(zone)}: ALARM: {describe(order)} never answered. SHUT OFF THE WATER BY HAND.")
     :already_closing => {}
+    :already_handled => say("{label(zone)}: still wet, but already handled during this stop")
   }
 }
 
@@ -25,6 +26,16 @@ pub fn stale_reply(order: Order) { say("ignored a reply that isn't awaited: {des
 pub fn unreadable_message() { say("ignored a message that couldn't be read") }
 
 pub fn send_failed(order: Order) { say("couldn't send to {describe(order)}") }
+
+pub fn socket_failed() {
+  say("ALARM: the socket failed, and no sensor or valve can be heard")
+}
+
+pub fn stopping(pending: Int) {
+  say("stopping, with {pending.with_noun("closure", "closures")} to see through")
+}
+
+pub fn stopped() { say("stopped") }
 
 fn label(zone: Zone) -> Text {
   match zone {

@@ -20,12 +20,13 @@ pub type Decision =
   | escalate(Order)  // The branch valve stayed silent, and this is the main's order.
   | alarm(Order)     // The main stayed silent.
   | already_closing
+  | already_handled  // The zone's closure has ended since the stop was requested.
 
 // The order that the caller has to send.
 pub fn Decision.order_to_send(self) -> Order? {
   match self {
     :start(order) | :retry(order, _) | :escalate(order) => order
-    :alarm(_) | :already_closing => none
+    :alarm(_) | :already_closing | :already_handled => none
   }
 }
 
@@ -36,6 +37,9 @@ pub type Supervisor {
   run: u64,
   orders_issued: u64 = 0,
   pending: Map<Zone, Closure> = Map(),
+  is_stopping: Bool = false,
+  // These zones start no more closures, or wet sensors could take turns to hold off a stop forever.
+  ended_while_stopping: Set<Zone> = Set(),
 }
 
 pub fn Supervisor.new(policy: Policy, run: u64) -> Supervisor { Supervisor { policy, run } }
@@ -43,6 +47,7 @@ pub fn Supervisor.new(policy: Policy, run: u64) -> Supervisor { Supervisor { pol
 pub fn Supervisor.report_leak(edit self, zone: Zone, now: MonotonicTime) -> Decision {
   // A wet sensor repeats itself. If that restarted the closure, it would never reach the main.
   if @pending.has(zone) { return :already_closing }
+  if @ended_while_stopping.has(zone) { return :already_handled }
 
   valve: Valve = match zone {
     :branch(name) => :branch(name)
@@ -55,7 +60,7 @@ pub fn Supervisor.report_leak(edit self, zone: Zone, now: MonotonicTime) -> Deci
 // Ends the closure that's waiting for this very order, if there is one, and returns its zone.
 pub fn Supervisor.confirm(edit self, order: Order) -> Zone? {
   zone = try @zone_waiting_for(order)
-  @pending.swap_remove(zone)
+  @end_closure(zone)
   zone
 }
 
@@ -72,9 +77,13 @@ pub fn Supervisor.check_deadline(edit self, zone: Zone, now: MonotonicTime) -> D
 
   if order.valve is :branch(_) { return :escalate(@issue_order(zone, :main, now)) }
 
-  @pending.swap_remove(zone)
+  @end_closure(zone)
   :alarm(order)
 }
+
+pub fn Supervisor.request_stop(edit self) { @is_stopping = true }
+
+pub fn Supervisor.may_exit(self) -> Bool { @is_stopping and @pending.is_empty() }
 
 pub fn Supervisor.pending_zones(self) -> List<Zone> { @pending.keys() }
 
@@ -89,6 +98,11 @@ fn Supervisor.issue_order(edit self, zone: Zone, valve: Valve, now: MonotonicTim
   order = Order { valve, run: @run, number: @orders_issued }
   @pending[zone] = Closure { order, attempt: 1, deadline: now + @policy.timeout }
   order
+}
+
+fn Supervisor.end_closure(edit self, zone: Zone) {
+  @pending.swap_remove(zone)
+  if @is_stopping { @ended_while_stopping.add(zone) }
 }
 
 fn Supervisor.zone_waiting_for(self, order: Order) -> Zone? {

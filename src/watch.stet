@@ -3,6 +3,7 @@
 
 import net
 import queue
+import sockets { SignalQueue }
 import tasks
 import ./house { House }
 import ./protocol { Order }
@@ -15,21 +16,31 @@ const max_datagram_size = 65_535
 // This is about what a socket's buffer holds. Without a bound, a flood would hold up the deadlines.
 const max_datagrams_per_round = 4096
 
-type Watcher { house: read House, supervisor: Supervisor, unsent: List<Order> = [] }
+pub type Outcome = no_alarm | alarm_raised
 
-pub fn run(house: House, socket: net.Socket, policy: Policy) {
+type Watcher {
+  house: read House,
+  supervisor: Supervisor,
+  unsent: List<Order> = [],
+  outcome: Outcome = :no_alarm,
+}
+
+// Runs until a signal has asked it to stop and every closure has ended. A signal is just another
+// event, and cancels nothing.
+pub fn run(house: House, socket: net.Socket, signals: SignalQueue, policy: Policy) -> Outcome {
   supervisor = Supervisor(policy, run: u64(Random.below(Int.max_value())))
   var watcher = Watcher { house, supervisor }
+  report.started(house.listen_host, house.listen_port.number())
   queue.Queue<Order>.new(64).feed_workers(
     max_tasks: tasks.unlimited,
-    start_sending => loop {
-      watcher.run_round(socket)
-      for order in replace(edit watcher.unsent, []) {
-        if not start_sending(order) { panic("nothing cancels the event loop") }
-      }
-    },
+    start_sending => watcher.run_until_stopped(socket, signals, start_sending),
     order => send(house, socket, order, policy.timeout),
-  )
+  ) catch _ {
+    panic("a task that sends an order neither panics nor is canceled")
+  }
+
+  report.stopped()
+  watcher.outcome
 }
 
 // An order that can't be sent uses up a try like one that's lost, so it too leads to the main.
@@ -40,17 +51,51 @@ fn send(house: House, socket: net.Socket, order: Order, timeout: Duration) {
   if outcome is not :sent { report.send_failed(order) }
 }
 
-// Waits for something to happen, and handles all that has. Replies come before deadlines, so that a
-// valve isn't blamed when it's this program that was slow.
-fn Watcher.run_round(edit self, socket: net.Socket) {
+fn Watcher.run_until_stopped(
+  edit self,
+  socket: net.Socket,
+  signals: SignalQueue,
+  start_sending: fn(take Order) -> Bool,
+) {
+  while not @supervisor.may_exit() {
+    @handle_next_event(socket, signals)
+
+    // Replies come before deadlines, so that a valve isn't blamed when this program was slow.
+    @handle_waiting_datagrams(socket)
+    @check_deadlines()
+    for order in replace(edit @unsent, []) {
+      if not start_sending(order) { panic("nothing cancels the event loop") }
+    }
+  }
+}
+
+// Waits for a datagram or a signal, but not past the next deadline.
+fn Watcher.handle_next_event(edit self, socket: net.Socket, signals: SignalQueue) {
   var datagram = List<u8>()
   time_left = @supervisor.next_deadline() - Clock.monotonic()
-  received =
-    tasks.limit_waits(time_left, () => Udp.receive(socket, edit datagram, max_datagram_size))
-  if received is :ok(_, _) { @handle_datagram(datagram) }
+  (received, signal) = tasks.race(
+    () => Udp.receive(socket, edit datagram, max_datagram_size),
+    () => signals.next(wait: time_left),
+  )
 
-  @handle_waiting_datagrams(socket)
-  @check_deadlines()
+  match received {
+    :ok(_, _) => @handle_datagram(datagram)
+    :refused | :timed_out | :canceled => {}
+    :closed | :malformed => {
+      // A supervisor that can't hear protects nobody, so it makes way for a restart.
+      report.socket_failed()
+      @outcome = :alarm_raised
+      @request_stop()
+      if not @supervisor.may_exit() { _ = tasks.sleep(time_left) }
+    }
+  }
+
+  if signal is not none { @request_stop() }
+}
+
+fn Watcher.request_stop(edit self) {
+  @supervisor.request_stop()
+  report.stopping(@supervisor.pending_zones().size)
 }
 
 fn Watcher.handle_waiting_datagrams(edit self, socket: net.Socket) {
@@ -86,5 +131,6 @@ fn Watcher.check_deadlines(edit self) {
 
 fn Watcher.carry_out(edit self, zone: Zone, decision: Decision) {
   if decision.order_to_send() is some(order) { @unsent.push(order) }
+  if decision is :alarm(_) { @outcome = :alarm_raised }
   report.decision(zone, decision)
 }
