@@ -4,6 +4,7 @@ import net
 import settings
 import sockets
 import ./house { House, HouseFile }
+import ./output
 import ./supervisor { Attempts, Policy }
 import ./watch
 
@@ -26,12 +27,17 @@ fn main() -> u8 {
   }
 
   policy = Policy { attempts: options.tries, timeout: options.timeout }
-  sockets.receive_signals([:int, :term, :hup], signals => {
-    match watch.run(house, socket, signals, policy) {
-      :no_alarm => u8(0)
-      :alarm_raised => 1
-    }
+  (outcome, was_printed) = sockets.receive_signals([:int, :term, :hup], signals => {
+    output.print_during(() => watch.run(house, socket, signals, policy))
   })
+
+  exit_code(outcome, was_printed)
+}
+
+table exit_code(outcome: watch.Outcome, was_printed: Bool) -> u8 {
+  :alarm_raised | _     => 1
+  :no_alarm     | false => 3
+  :no_alarm     | true  => 0
 }
 
 fn load_house() -> House {

@@ -231,3 +231,16 @@ test "a socket that fails raises an alarm, and pending closures still reach the 
     expect process.stdout().contains("try 3 for the main valve")
   })
 }
+
+test "valves still close after the output's reader has gone" {
+  (main_valve, code) = each((Manner {}, 3), (silent, 1))
+  in_house(() => with_valves(main: main_valve, laundry: silent, process => {
+    process.close_output()
+    start = Clock.monotonic()
+    tell("leak washer")
+    wait(10s)
+    expect order_times(:main, start).first() == 3000
+    process.signal(:term)
+    expect process.wait_for_exit(1s) == code
+  }))
+}

@@ -1,5 +1,6 @@
 // What the homeowner is told: one line for each event.
 
+import ./output { Output, Urgency }
 import ./protocol { Order }
 import ./supervisor { Decision, Zone }
 
@@ -12,8 +13,10 @@ pub fn decision(zone: Zone, decided: Decision) {
     :start(order) => say("{label(zone)}: closing {describe(order)}")
     :retry(order, attempt) => say("{label(zone)}: no answer, try {attempt} for {describe(order)}")
     :escalate(order) => say("{label(zone)}: out of tries, closing {describe(order)}")
-    :alarm(order) =>
-      say("{label(zone)}: ALARM: {describe(order)} never answered. SHUT OFF THE WATER BY HAND.")
+    :alarm(order) => say(
+      "{label(zone)}: ALARM: {describe(order)} never answered. SHUT OFF THE WATER BY HAND.",
+      :alarm,
+    )
     :already_closing => {}
     :already_handled => say("{label(zone)}: still wet, but already handled during this stop")
   }
@@ -28,7 +31,7 @@ pub fn unreadable_message() { say("ignored a message that couldn't be read") }
 pub fn send_failed(order: Order) { say("couldn't send to {describe(order)}") }
 
 pub fn socket_failed() {
-  say("ALARM: the socket failed, and no sensor or valve can be heard")
+  say("ALARM: the socket failed, and no sensor or valve can be heard", :alarm)
 }
 
 pub fn stopping(pending: Int) {
@@ -46,4 +49,4 @@ fn label(zone: Zone) -> Text {
 
 fn describe(order: Order) -> Text { "the {order.valve} valve (order {order.id()})" }
 
-fn say(line: Str) { Console.print("{Clock.now()} {line}") }
+fn say(line: Str, urgency: Urgency = :routine) { Output.add("{Clock.now()} {line}", urgency) }

@@ -1,0 +1,77 @@
+// Prints from a task of its own, so that a paused terminal, a full pipe or a reader that has gone
+// away never keeps a valve open.
+
+import io
+import tasks
+
+// Past this many waiting lines, only alarms are kept. Anyone can send a flood of messages.
+const max_waiting_lines = 10_000
+
+// How long the last lines may wait for a reader, once the work is done.
+const exit_grace = 5s
+
+const changed = tasks.Notify.new()
+
+pub type Urgency = routine | alarm
+
+pub shared port Output = Backlog { add, take_text, close, is_empty, is_closed }
+
+pub type Backlog { lines: List<Text> = [], dropped: Int = 0, has_ended: Bool = false }
+
+pub fn Backlog.add(edit self, line: Str, urgency: Urgency) {
+  if urgency is :alarm or @lines.size < max_waiting_lines {
+    @lines.push("{line}\n")
+  } else {
+    @dropped += 1
+  }
+
+  changed.wake_all()
+}
+
+fn Backlog.take_text(edit self) -> Text {
+  var text = @lines.join("")
+  if @dropped > 0 {
+    text.add("({@dropped} more left out, because the output was read too slowly)\n")
+  }
+
+  @lines.clear()
+  @dropped = 0
+  text
+}
+
+fn Backlog.close(edit self) {
+  @has_ended = true
+  changed.wake_all()
+}
+
+fn Backlog.is_empty(self) -> Bool { @lines.is_empty() }
+
+fn Backlog.is_closed(self) -> Bool { @has_ended }
+
+default Output = Backlog {}
+
+// Prints what's added to Output while `work` runs. Also returns whether every write succeeded.
+pub fn print_during<R: Owned>(work: fn() -> R) -> (R, Bool) {
+  tasks.all(
+    () => {
+      outcome = work()
+      Output.close()
+      outcome
+    },
+    () => tasks.cancel_when(print_until_closed, () => {
+      _ = changed.wait_until(() => Output.is_closed())
+      _ = tasks.sleep(exit_grace)
+    }),
+  )
+}
+
+// It goes on after a failure, since a disk that's full now may have room for a later alarm.
+fn print_until_closed() -> Bool {
+  var is_complete = true
+  while changed.wait_until(() => Output.is_closed() or not Output.is_empty()) {
+    if Output.is_empty() { return is_complete }
+    io.write_stdout(Output.take_text()) catch _ { is_complete = false }
+  }
+
+  false
+}

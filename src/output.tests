@@ -1,0 +1,11 @@
+test "a full backlog keeps alarms, and counts the other lines that it leaves out" {
+  var backlog = Backlog {}
+  for _ in 0..max_waiting_lines + 2 { backlog.add("chatter", :routine) }
+  backlog.add("ALARM", :alarm)
+  expect backlog.take_text()
+    == "chatter\n".repeat(max_waiting_lines)
+      + "ALARM\n(2 more left out, because the output was read too slowly)\n"
+
+  backlog.add("next", :routine)
+  expect backlog.take_text() == "next\n"
+}
