@@ -1,0 +1,134 @@
+#!/usr/bin/env python3
+"""Plays sensors and valves for the built program, with real sockets, signals and pipes."""
+
+import contextlib
+import json
+import os
+import signal
+import socket
+import subprocess
+import threading
+
+SUPERVISOR = ("127.0.0.1", int(os.environ["PORT"]))
+PATIENCE = 30  # In seconds. Only a failing test waits this long.
+
+
+def device():
+    udp = socket.socket(socket.AF_INET, socket.SOCK_DGRAM)
+    udp.bind(("127.0.0.1", 0))
+    udp.settimeout(PATIENCE)
+    return udp
+
+
+def address(udp):
+    return "%s:%d" % udp.getsockname()
+
+
+def tell(udp, message):
+    udp.sendto(message.encode(), SUPERVISOR)
+
+
+def next_order(valve):
+    verb, name, order_id = valve.recv(1000).decode().split()
+    assert verb == "close"
+    return name, order_id
+
+
+def confirm_next(valve):
+    name, order_id = next_order(valve)
+    tell(valve, f"closed {name} {order_id}")
+    return name
+
+
+@contextlib.contextmanager
+def house(branch_count, timeout):
+    """Starts the program. Sensor sN belongs to valve vN, and one socket plays all the branches."""
+    main, branches = device(), device()
+    with open("house.json", "w") as file:
+        json.dump({
+            "listen": "%s:%d" % SUPERVISOR,
+            "main": address(main),
+            "branches": [
+                {"valve": f"v{n}", "address": address(branches), "sensors": [f"s{n}"]}
+                for n in range(branch_count)
+            ],
+        }, file)
+
+    command = [os.environ["PROGRAM"], "house.json", "--timeout", timeout]
+    with subprocess.Popen(command, stdout=subprocess.PIPE, text=True) as process:
+        try:
+            assert "watching for leaks" in process.stdout.readline()
+            yield process, main, branches
+        finally:
+            process.kill()
+
+
+def a_stop_waits_for_the_main():
+    with house(1, "500ms") as (process, main, branches):
+        tell(branches, "leak s0")
+        for stop in (signal.SIGTERM, signal.SIGINT, signal.SIGINT):
+            assert next_order(branches)[0] == "v0"
+            process.send_signal(stop)
+        assert confirm_next(main) == "main"
+        output, _ = process.communicate(timeout=PATIENCE)
+        assert process.returncode == 0 and "v0: CLOSED the main valve" in output, output
+
+
+def a_leak_that_arrives_with_the_stop_is_not_lost():
+    with house(1, "5s") as (process, _, branches):
+        process.send_signal(signal.SIGSTOP)
+        for message in ["noise"] * 20 + ["leak s0"]:
+            tell(branches, message)
+        process.send_signal(signal.SIGTERM)
+        process.send_signal(signal.SIGCONT)
+        assert confirm_next(branches) == "v0"
+        assert process.wait(PATIENCE) == 0
+
+
+def a_flood_and_unread_output_hold_nothing_up():
+    with house(2, "500ms") as (process, main, branches):
+        for _ in range(1000):  # These print several times what the pipe holds.
+            tell(branches, "leak s1")
+            confirm_next(branches)
+
+        def chatter():
+            while process.poll() is None:
+                tell(branches, "noise")
+                tell(branches, "leak s0")
+
+        threading.Thread(target=chatter).start()
+        assert next_order(main)[0] == "main"
+        process.terminate()
+        assert process.wait(PATIENCE) == 1
+
+
+def a_closed_pipe_does_not_end_it():
+    with house(1, "5s") as (process, _, branches):
+        process.stdout.close()
+        for _ in range(2):
+            tell(branches, "leak s0")
+            assert confirm_next(branches) == "v0"
+        process.terminate()
+        assert process.wait(PATIENCE) == 3
+
+
+def a_thousand_closures_can_be_pending():
+    with house(1000, "60s") as (process, _, branches):
+        orders = []
+        for n in range(1000):
+            tell(branches, f"leak s{n}")
+            orders.append(next_order(branches))
+        assert [name for name, _ in orders] == [f"v{n}" for n in range(1000)]
+
+        process.terminate()
+        for name, order_id in reversed(orders):
+            tell(branches, f"closed {name} {order_id}")
+            assert any(f"{name}: CLOSED the {name} valve" in line for line in process.stdout)
+        assert process.wait(PATIENCE) == 0
+
+
+a_stop_waits_for_the_main()
+a_leak_that_arrives_with_the_stop_is_not_lost()
+a_closed_pipe_does_not_end_it()
+a_thousand_closures_can_be_pending()
+a_flood_and_unread_output_hold_nothing_up()
