@@ -22,7 +22,7 @@ pub table FakeValve | port: net.Port {
   kitchen           | 7403
 }
 
-// A valve ignores its first `misses` messages, and answers each later one once for each delay.
+// A valve ignores an order's first `misses` tries, and answers later ones once for each delay.
 pub data Manner { misses: Int = 0, delays: List<Duration> = [0s] }
 
 pub const prompt = Manner {}
@@ -77,7 +77,7 @@ fn play_valve(valve: FakeValve, manner: Manner) {
     () => next_order_id(valve, socket),
     id => {
       Valves.record(Heard { valve, id, at: Clock.monotonic() })
-      if Valves.heard_by(valve).size <= manner.misses { return }
+      if Valves.heard_by(valve).count(heard => heard.id == id) <= manner.misses { return }
       tasks.each_index(manner.delays.size, index => {
         if tasks.sleep(manner.delays[index]) is :woke { tell("closed {valve.name} {id}\n") }
       })

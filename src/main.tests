@@ -244,3 +244,74 @@ test "valves still close after the output's reader has gone" {
     expect process.wait_for_exit(1s) == code
   }))
 }
+
+// How a valve behaves, and so how many messages it gets and whether it confirms within its tries.
+table Quirk | misses: Int | delay: Duration? | echo: Duration? | tries: Int | confirms: Bool {
+  prompt    | 0           | 0s               | none            | 1          | true
+  twice     | 0           | 100ms            | 4100ms          | 1          | true
+  late      | 0           | 1500ms           | none            | 2          | true
+  drowsy    | 2           | 900ms            | 900ms           | 3          | true
+  too_late  | 0           | 3100ms           | 5100ms          | 3          | false
+  silent    | 0           | none             | none            | 3          | false
+}
+
+fn Quirk.manner(self) -> Manner {
+  Manner { misses: @misses, delays: [@delay, @echo].filter_map(delay => delay) }
+}
+
+fn Quirk.order_times(self, first: Int) -> List<Int> {
+  List.filled_by(@tries, earlier => first + 1000 * earlier)
+}
+
+type Tenths = Int where 0 <= it <= 70
+
+test "two leaks keep their own timetables, whatever the valves do and whenever the stop comes" (
+  main_valve: Quirk,
+  laundry: Quirk,
+  kitchen: Quirk,
+  gap: Tenths,
+  stop_after: Tenths,
+) {
+  in_house(() => with_valves(main_valve.manner(), laundry.manner(), kitchen.manner(), process => {
+    start = Clock.monotonic()
+    tell("leak washer")
+    wait(100ms * gap)
+    tell("leak sink")
+    wait(100ms * stop_after)
+    process.signal(:term)
+    code = process.wait_for_exit(7s)
+
+    var main_times = List<Int>(), expected_code = 0
+    leaks = [(FakeValve.laundry, laundry, 0), (FakeValve.kitchen, kitchen, 100 * gap)]
+    for (valve, quirk, leaked_at) in leaks {
+      expect order_times(valve, start) == quirk.order_times(leaked_at)
+      if not quirk.confirms { main_times += main_valve.order_times(leaked_at + 3000) }
+      if not quirk.confirms and not main_valve.confirms { expected_code = 1 }
+
+      endings = [
+        ("CLOSED the {valve.name} valve", quirk.confirms),
+        ("CLOSED the main valve", not quirk.confirms and main_valve.confirms),
+        ("ALARM", not quirk.confirms and not main_valve.confirms),
+      ]
+      for (ending, is_due) in endings {
+        expect process.stdout().count("{valve.name}: {ending}") == if is_due { 1 } else { 0 }
+      }
+    }
+
+    expect order_times(:main, start) == main_times.sorted()
+    expect code == expected_code
+  }))
+}
+
+test "in any order of tasks, leaks that come just before a stop are seen through" {
+  in_house(() => with_valves(laundry: silent, kitchen: Quirk.twice.manner(), process => {
+    simulate(only: [], () => {
+      _ = tasks.map(["washer", "tub", "sink"], sensor => tell("leak {sensor}"))
+      process.signal(:term)
+      expect process.wait_for_exit(1m) == 0
+    })
+
+    expect process.stdout().count("laundry: CLOSED the main valve") == 1
+    expect process.stdout().count("kitchen: CLOSED the kitchen valve") == 1
+  }))
+}
