@@ -41,10 +41,69 @@ pub type Supervisor {
   // These zones start no more closures, or wet sensors could take turns to hold off a stop forever.
   ended_while_stopping: Set<Zone> = Set(),
 }
+  // A leak never closes another branch's valve.
+  claim every zone, closure in @pending {
+    closure.order.valve is :main or serves(closure.order.valve, zone)
+  }
+  // No two closures wait for the same order.
+  claim every _, closure in @pending { closure.order.number <= @orders_issued }
+  claim every zone, closure in @pending {
+    every other, theirs in @pending { other == zone or theirs.order.number != closure.order.number }
+  }
+  claim every _, closure in @pending { closure.attempt <= @policy.attempts }
+  claim @is_stopping or @ended_while_stopping.is_empty()
+  // No order's number is used again, and a request to stop is never forgotten.
+  claim every method {
+    @orders_issued >= old @orders_issued and (@is_stopping or not old @is_stopping)
+  }
+
+spec fn serves(valve: Valve, zone: Zone) -> Bool {
+  if zone is :branch(name) { valve is :branch(own) and own == name } else { valve is :main }
+}
+
+spec fn Supervisor.differs_only_at(self, earlier: Supervisor, zone: Zone) -> Bool {
+  every other: Zone {
+    other == zone or @pending.get(other) == earlier.pending.get(other)
+  }
+}
+
+// The zone is waiting for this order, whose valve has a whole timeout from `now` to answer.
+spec fn Supervisor.has_just_sent(
+  self,
+  zone: Zone,
+  order: Order,
+  attempt: Int,
+  now: MonotonicTime,
+) -> Bool {
+  @pending.get(zone) is some(closure)
+    and closure.order == order
+    and closure.attempt == attempt
+    and closure.deadline == now + @policy.timeout
+}
+
+// How many more deadlines can pass before the zone's closure has ended.
+spec fn Supervisor.deadlines_left(self, zone: Zone) -> Int {
+  closure = @pending.get(zone) else return 0
+  valves_left = if closure.order.valve is :main { 1 } else { 2 }
+  valves_left * @policy.attempts - closure.attempt + 1
+}
 
 pub fn Supervisor.new(policy: Policy, run: u64) -> Supervisor { Supervisor { policy, run } }
 
 pub fn Supervisor.report_leak(edit self, zone: Zone, now: MonotonicTime) -> Decision {
+  claim match result {
+    :start(order) => not (old @pending).has(zone)
+      and serves(order.valve, zone)
+      and order.number > old @orders_issued
+      and @has_just_sent(zone, order, 1, now)
+    :already_closing => @pending.has(zone) and identical(self, old self)
+    :already_handled =>
+      @is_stopping and @ended_while_stopping.has(zone) and identical(self, old self)
+    else => false
+  }
+
+  claim @differs_only_at(old self, zone)
+
   // A wet sensor repeats itself. If that restarted the closure, it would never reach the main.
   if @pending.has(zone) { return :already_closing }
   if @ended_while_stopping.has(zone) { return :already_handled }
@@ -59,6 +118,13 @@ pub fn Supervisor.report_leak(edit self, zone: Zone, now: MonotonicTime) -> Deci
 
 // Ends the closure that's waiting for this very order, if there is one, and returns its zone.
 pub fn Supervisor.confirm(edit self, order: Order) -> Zone? {
+  claim every zone, closure in old @pending { (result == zone) == (closure.order == order) }
+  claim match result {
+    some(zone) =>
+      (old @pending).has(zone) and not @pending.has(zone) and @differs_only_at(old self, zone)
+    none => identical(self, old self)
+  }
+
   zone = try @zone_waiting_for(order)
   @end_closure(zone)
   zone
@@ -66,6 +132,32 @@ pub fn Supervisor.confirm(edit self, order: Order) -> Zone? {
 
 // Moves the zone's closure on, if it has one whose valve has run out of time.
 pub fn Supervisor.check_deadline(edit self, zone: Zone, now: MonotonicTime) -> Decision? {
+  // Whether a closure moves on depends on its own deadline, and on no other valve.
+  claim (result is not none) == ((old @pending).get(zone) is some(was) and now >= was.deadline)
+  claim if result is none { identical(self, old self) }
+  claim @differs_only_at(old self, zone)
+
+  claim if result is some(decision) and (old @pending).get(zone) is some(was) {
+    match decision {
+      :retry(again, count) =>
+        again == was.order and count == was.attempt + 1 and @has_just_sent(zone, again, count, now)
+      :escalate(next) => was.order.valve is :branch(_)
+        and was.attempt == @policy.attempts
+        and next.valve is :main
+        and next.number > old @orders_issued
+        and @has_just_sent(zone, next, 1, now)
+      :alarm(unanswered) => unanswered == was.order
+        and unanswered.valve is :main
+        and was.attempt == @policy.attempts
+        and not @pending.has(zone)
+      else => false
+    }
+  }
+
+  // A closure that nobody confirms neither vanishes without an alarm nor goes on forever.
+  claim if (old @pending).has(zone) { @pending.has(zone) or result is some(:alarm(_)) }
+  claim if result is not none { 0 <= @deadlines_left(zone) < (old self).deadlines_left(zone) }
+
   Closure { order, attempt, deadline } = copy (try @pending.get(zone))
   if now < deadline { return none }
 
@@ -81,9 +173,19 @@ pub fn Supervisor.check_deadline(edit self, zone: Zone, now: MonotonicTime) -> D
   :alarm(order)
 }
 
-pub fn Supervisor.request_stop(edit self) { @is_stopping = true }
+pub fn Supervisor.request_stop(edit self) {
+  claim @is_stopping and identical(@pending, old @pending)
 
-pub fn Supervisor.may_exit(self) -> Bool { @is_stopping and @pending.is_empty() }
+  @is_stopping = true
+}
+
+pub fn Supervisor.may_exit(self) -> Bool {
+  claim if result {
+    every zone: Zone { not @pending.has(zone) }
+  }
+
+  @is_stopping and @pending.is_empty()
+}
 
 pub fn Supervisor.pending_zones(self) -> List<Zone> { @pending.keys() }
 
@@ -94,6 +196,8 @@ pub fn Supervisor.next_deadline(self) -> MonotonicTime {
 }
 
 fn Supervisor.issue_order(edit self, zone: Zone, valve: Valve, now: MonotonicTime) -> Order {
+  proved require valve is :main or serves(valve, zone)
+
   @orders_issued += 1
   order = Order { valve, run: @run, number: @orders_issued }
   @pending[zone] = Closure { order, attempt: 1, deadline: now + @policy.timeout }

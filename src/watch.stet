@@ -57,6 +57,8 @@ fn Watcher.run_until_stopped(
   signals: SignalQueue,
   start_sending: fn(take Order) -> Bool,
 ) {
+  claim @supervisor.may_exit()
+
   while not @supervisor.may_exit() {
     @handle_next_event(socket, signals)
 
