@@ -51,7 +51,13 @@ pub type Supervisor {
     every other, theirs in @pending { other == zone or theirs.order.number != closure.order.number }
   }
   claim every _, closure in @pending { closure.attempt <= @policy.attempts }
+  // A zone counts as handled only during a stop, and only once a closure of its own has ended.
   claim @is_stopping or @ended_while_stopping.is_empty()
+  claim every method {
+    every zone in @ended_while_stopping {
+      (old @ended_while_stopping).has(zone) or ((old @pending).has(zone) and not @pending.has(zone))
+    }
+  }
   // No order's number is used again, and a request to stop is never forgotten.
   claim every method {
     @orders_issued >= old @orders_issued and (@is_stopping or not old @is_stopping)
@@ -181,8 +187,10 @@ pub fn Supervisor.request_stop(edit self) {
 
 pub fn Supervisor.may_exit(self) -> Bool {
   claim if result {
-    every zone: Zone { not @pending.has(zone) }
+    @is_stopping and every zone: Zone { not @pending.has(zone) }
   }
+
+  claim if @is_stopping and @pending.size == 0 { result }
 
   @is_stopping and @pending.is_empty()
 }
@@ -190,6 +198,8 @@ pub fn Supervisor.may_exit(self) -> Bool {
 pub fn Supervisor.pending_zones(self) -> List<Zone> { @pending.keys() }
 
 pub fn Supervisor.next_deadline(self) -> MonotonicTime {
+  claim every _, closure in @pending { result <= closure.deadline }
+
   var earliest = MonotonicTime.distant_future()
   for _, closure in @pending { earliest = min(earliest, closure.deadline) }
   earliest
@@ -205,6 +215,8 @@ fn Supervisor.issue_order(edit self, zone: Zone, valve: Valve, now: MonotonicTim
 }
 
 fn Supervisor.end_closure(edit self, zone: Zone) {
+  proved require @pending.has(zone)
+
   @pending.swap_remove(zone)
   if @is_stopping { @ended_while_stopping.add(zone) }
 }
