@@ -315,3 +315,37 @@ test "in any order of tasks, leaks that come just before a stop are seen through
     expect process.stdout().count("kitchen: CLOSED the kitchen valve") == 1
   }))
 }
+
+// A network on which sending to the laundry valve hangs.
+data StalledLink {}
+
+StalledLink is Udp {
+  forward listen,
+    connect,
+    connect_public,
+    write,
+    write_all,
+    send_public,
+    receive,
+    receive_now,
+    reply,
+    reply_all,
+    close
+
+  fn send(self, socket: net.Socket, to: Host, port: net.Port, bytes: [u8]) -> Udp.send {
+    if port == FakeValve.laundry.port { _ = tasks.sleep(1h) }
+    Udp.send(socket, to, port, bytes)
+  }
+}
+
+test "an order that hangs as it's sent delays no other" with Udp = StalledLink {} {
+  in_house(() => with_valves(process => {
+    start = Clock.monotonic()
+    tell("leak washer")
+    tell("leak sink")
+    wait(10s)
+    expect order_times(:kitchen, start) == [0]
+    expect order_times(:main, start) == [3000]
+    expect process.stdout().count("couldn't send to the laundry valve") == 3
+  }))
+}
