@@ -19,3 +19,17 @@
 5. One stalled valve never delays another.
 6. A reply counts only for the order that it answers.
 7. Asking the command to stop abandons no closure, and it does stop once they have ended.
+
+## Other rules
+- Reports from a branch whose closure is pending join it, print nothing and leave its timers alone.
+- Outside a stop, a report that comes after a closure has ended starts a new one, since someone may
+  have reopened the valve. So a wet sensor with dead valves repeats the alarm.
+- A late answer to an earlier try counts, as long as that order is still pending.
+- Two leaks that both reach the main each give it their own order, and each needs its own reply.
+- A file is refused if it lists a sensor or a valve twice, names a branch `main`, has an unknown key,
+  or listens on a loopback address while a valve is elsewhere.
+- An order that can't be sent is reported, and uses up a try.
+- If the socket fails, that's an alarm, and the command stops as if it had been asked to.
+- Output that isn't read never holds up a valve. Past 10,000 waiting lines, alarms are kept and the
+  rest are only counted. At the end, the last lines get 5 s to be read.
+- Nothing is saved. After a kill or a power cut, a wet sensor's next report starts the closure again.
