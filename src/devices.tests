@@ -16,6 +16,8 @@ pub const house_json = """
   }
   """
 
+const quick = "--timeout 1s"
+
 pub table FakeValve | port: net.Port {
   main              | 7401
   laundry           | 7402
@@ -53,20 +55,21 @@ pub fn with_valves(
   main: Manner = prompt,
   laundry: Manner = prompt,
   kitchen: Manner = prompt,
+  options: Str = quick,
   story: fn(HostProcess),
 ) {
   sim.set_max_delay(0ms)
   valves = [(FakeValve.main, main), (FakeValve.laundry, laundry), (FakeValve.kitchen, kitchen)]
   tasks.cancel_when(
-    () => story(start_supervisor()),
+    () => story(start_supervisor(options)),
     () => {
       tasks.each_index(valves.size, index => play_valve(valves[index].0, valves[index].1))
     },
   )
 }
 
-pub fn start_supervisor() -> HostProcess {
-  process = start_command("house.json --timeout 1s")
+pub fn start_supervisor(options: Str = quick) -> HostProcess {
+  process = start_command("house.json {options}")
   expect becomes_true(1s, () => process.stdout().contains("watching for leaks"))
   process
 }

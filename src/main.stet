@@ -20,6 +20,13 @@ data Options {
 Options is cli.Cli { file as "FILE" }
 
 fn main() -> u8 {
+  // The supervisor gets the tries and the timeout from the command line.
+  claim before supervisor.Supervisor.new(given, _) {
+    any cli.read<Options>(_) returned asked {
+      given.attempts == asked.tries and given.timeout == asked.timeout
+    }
+  }
+
   options = cli.read<Options>("leakguard") catch e { return cli.report(e) }
   house = load_house() catch e { return io.report(2, "leakguard: {e}") }
   socket = net.listen_udp(house.listen_host, house.listen_port) catch e {

@@ -1,4 +1,5 @@
-// These run the real main against played devices. Each valve gets three tries of one second.
+// These run the real main against played devices. Unless a test passes its own options, each valve
+// gets three tries of one second.
 
 import tasks
 import server/scenarios { HostProcess, run_command, wait, write_file }
@@ -73,6 +74,25 @@ test "silence leads to the main, and then to an alarm, and the watch goes on" {
     tell("leak washer")
     wait(10s)
     expect process.stdout().count("ALARM") == 2
+  }))
+}
+
+test "the options set each valve's tries and time, which are three tries of 5 s by default" {
+  (options, to_branch, to_main, alarm_after) = each<(Str, List<Int>, List<Int>, Duration)>(
+    ("", [0, 5000, 10_000], [15_000, 20_000, 25_000], 30s),
+    ("--tries 1", [0], [5000], 10s),
+    ("--tries 4 --timeout 250ms", [0, 250, 500, 750], [1000, 1250, 1500, 1750], 2s),
+    ("--tries 2 --timeout 1m", [0, 60_000], [120_000, 180_000], 4m),
+  )
+  in_house(() => with_valves(main: silent, laundry: silent, options: options, process => {
+    start = Clock.monotonic()
+    tell("leak washer")
+    wait(alarm_after - 1ms)
+    expect not process.stdout().contains("ALARM")
+    wait(2ms)
+    expect process.stdout().count("ALARM") == 1
+    expect order_times(:laundry, start) == to_branch
+    expect order_times(:main, start) == to_main
   }))
 }
 

@@ -33,7 +33,7 @@ pub fn Decision.order_to_send(self) -> Order? {
 // Zones share no closure. Two that both turn to the main each give it an order of their own, so
 // neither inherits the other's used-up tries.
 pub type Supervisor {
-  policy: Policy,
+  pub readonly policy: Policy,
   run: u64,
   orders_issued: u64 = 0,
   pending: Map<Zone, Closure> = Map(),
@@ -51,6 +51,10 @@ pub type Supervisor {
     every other, theirs in @pending { other == zone or theirs.order.number != closure.order.number }
   }
   claim every _, closure in @pending { closure.attempt <= @policy.attempts }
+  // A reply from another run can't match a pending order.
+  claim every _, closure in @pending { closure.order.run == @run }
+  // The tries and the timeout are the ones that it was given, to the end.
+  claim every method { @policy == old @policy and @run == old @run }
   // A zone counts as handled only during a stop, and only once a closure of its own has ended.
   claim @is_stopping or @ended_while_stopping.is_empty()
   claim every method {
@@ -94,7 +98,12 @@ spec fn Supervisor.deadlines_left(self, zone: Zone) -> Int {
   valves_left * @policy.attempts - closure.attempt + 1
 }
 
-pub fn Supervisor.new(policy: Policy, run: u64) -> Supervisor { Supervisor { policy, run } }
+pub fn Supervisor.new(policy: Policy, run: u64) -> Supervisor {
+  claim result.policy == policy and result.run == run
+  claim result.pending.is_empty() and not result.is_stopping
+
+  Supervisor { policy, run }
+}
 
 pub fn Supervisor.report_leak(edit self, zone: Zone, now: MonotonicTime) -> Decision {
   claim match result {
