@@ -37,7 +37,7 @@ pub type Supervisor {
   run: u64,
   orders_issued: u64 = 0,
   pending: Map<Zone, Closure> = Map(),
-  is_stopping: Bool = false,
+  pub readonly is_stopping: Bool = false,
   // These zones start no more closures, or wet sensors could take turns to hold off a stop forever.
   ended_while_stopping: Set<Zone> = Set(),
 }
@@ -60,6 +60,13 @@ pub type Supervisor {
   claim every method {
     every zone in @ended_while_stopping {
       (old @ended_while_stopping).has(zone) or ((old @pending).has(zone) and not @pending.has(zone))
+    }
+  }
+  // During a stop, a closure that ends is its zone's last, so the stop never gets further away.
+  claim every zone in @ended_while_stopping { not @pending.has(zone) }
+  claim every method {
+    every zone: Zone {
+      if old @is_stopping { 0 <= @steps_to_stop(zone) <= (old self).steps_to_stop(zone) }
     }
   }
   // No order's number is used again, and a request to stop is never forgotten.
@@ -98,6 +105,16 @@ spec fn Supervisor.deadlines_left(self, zone: Zone) -> Int {
   valves_left * @policy.attempts - closure.attempt + 1
 }
 
+// How many more leaks, deadlines and replies the zone can act on during a stop.
+spec fn Supervisor.steps_to_stop(self, zone: Zone) -> Int {
+  if @pending.has(zone) { return @deadlines_left(zone) }
+  if @ended_while_stopping.has(zone) { 0 } else { 2 * @policy.attempts + 1 }
+}
+
+spec fn Supervisor.is_nearer_to_stopping(self, earlier: Supervisor, zone: Zone) -> Bool {
+  not @is_stopping or @steps_to_stop(zone) < earlier.steps_to_stop(zone)
+}
+
 pub fn Supervisor.new(policy: Policy, run: u64) -> Supervisor {
   claim result.policy == policy and result.run == run
   claim result.pending.is_empty() and not result.is_stopping
@@ -118,6 +135,8 @@ pub fn Supervisor.report_leak(edit self, zone: Zone, now: MonotonicTime) -> Deci
   }
 
   claim @differs_only_at(old self, zone)
+  claim @is_stopping == old @is_stopping
+  claim if result is :start(_) { @is_nearer_to_stopping(old self, zone) }
 
   // A wet sensor repeats itself. If that restarted the closure, it would never reach the main.
   if @pending.has(zone) { return :already_closing }
@@ -139,6 +158,9 @@ pub fn Supervisor.confirm(edit self, order: Order) -> Zone? {
       (old @pending).has(zone) and not @pending.has(zone) and @differs_only_at(old self, zone)
     none => identical(self, old self)
   }
+
+  claim @is_stopping == old @is_stopping
+  claim if result is some(zone) { @is_nearer_to_stopping(old self, zone) }
 
   zone = try @zone_waiting_for(order)
   @end_closure(zone)
@@ -172,6 +194,8 @@ pub fn Supervisor.check_deadline(edit self, zone: Zone, now: MonotonicTime) -> D
   // A closure that nobody confirms neither vanishes without an alarm nor goes on forever.
   claim if (old @pending).has(zone) { @pending.has(zone) or result is some(:alarm(_)) }
   claim if result is not none { 0 <= @deadlines_left(zone) < (old self).deadlines_left(zone) }
+  claim @is_stopping == old @is_stopping
+  claim if result is not none { @is_nearer_to_stopping(old self, zone) }
 
   Closure { order, attempt, deadline } = copy (try @pending.get(zone))
   if now < deadline { return none }
@@ -208,6 +232,8 @@ pub fn Supervisor.pending_zones(self) -> List<Zone> { @pending.keys() }
 
 pub fn Supervisor.next_deadline(self) -> MonotonicTime {
   claim every _, closure in @pending { result <= closure.deadline }
+  claim result == MonotonicTime.distant_future()
+    or any _, closure in @pending { result == closure.deadline }
 
   var earliest = MonotonicTime.distant_future()
   for _, closure in @pending { earliest = min(earliest, closure.deadline) }
@@ -216,6 +242,10 @@ pub fn Supervisor.next_deadline(self) -> MonotonicTime {
 
 fn Supervisor.issue_order(edit self, zone: Zone, valve: Valve, now: MonotonicTime) -> Order {
   proved require valve is :main or serves(valve, zone)
+  proved require not @ended_while_stopping.has(zone)
+  proved require if @pending.get(zone) is some(was) {
+    was.order.valve is :branch(_) and valve is :main
+  }
 
   @orders_issued += 1
   order = Order { valve, run: @run, number: @orders_issued }

@@ -70,6 +70,19 @@ test "a long pause uses up only one try" {
   expect supervisor.next_deadline() == at(1h + 1s)
 }
 
+test "a closure that ends during a stop is its zone's last, however it ended" {
+  (deadlines, reply) =
+    each<(Int, Order?)>((0, order_for("laundry", 1)), (2, order_for("main", 2)), (4, none))
+  var supervisor = new_supervisor()
+  _ = supervisor.report_leak(laundry, at(0s))
+  supervisor.request_stop()
+  for second in 1..=deadlines { _ = supervisor.check_deadline(laundry, at(1s * second)) }
+  if reply is some(order) { expect supervisor.confirm(order) == laundry }
+
+  expect supervisor.report_leak(laundry, at(1m)) == :already_handled
+  expect supervisor.may_exit()
+}
+
 test "an unlisted sensor's leak goes straight to the main" {
   var supervisor = new_supervisor()
   expect supervisor.report_leak(:unlisted, at(0s)) == :start(order_for("main", 1))

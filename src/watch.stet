@@ -59,6 +59,14 @@ fn Watcher.run_until_stopped(
 ) {
   claim @supervisor.may_exit()
 
+  // Nothing begins a stop but a signal, or a socket that has failed.
+  claim before Supervisor.request_stop(_) {
+    SignalQueue.next returned some(_) or Udp.receive returned :closed | :malformed
+  }
+
+  // Once it may exit, it waits for nothing more.
+  claim before Watcher.handle_next_event(watcher, _, _) { not watcher.supervisor.may_exit() }
+
   while not @supervisor.may_exit() {
     @handle_next_event(socket, signals)
 
@@ -73,6 +81,12 @@ fn Watcher.run_until_stopped(
 
 // Waits for a datagram or a signal, but not past the next deadline.
 fn Watcher.handle_next_event(edit self, socket: net.Socket, signals: SignalQueue) {
+  claim before SignalQueue.next(_, wait) {
+    any Clock.monotonic returned now { wait == (old @supervisor).next_deadline() - now }
+  }
+
+  claim if SignalQueue.next returned some(_) { @supervisor.is_stopping }
+
   var datagram = List<u8>()
   time_left = @supervisor.next_deadline() - Clock.monotonic()
   (received, signal) = tasks.race(
