@@ -122,6 +122,18 @@ test "a stalled valve delays no other, and chattering sensors don't delay the ma
   }))
 }
 
+test "closures whose time runs out at the same moment all move on at that moment" {
+  in_house(() => with_valves(main: silent, laundry: silent, kitchen: silent, process => {
+    start = Clock.monotonic()
+    for sensor in ["washer", "sink", "attic"] { tell("leak {sensor}") }
+    wait(6001ms)
+    expect order_times(:laundry, start) == [0, 1000, 2000]
+    expect order_times(:kitchen, start) == [0, 1000, 2000]
+    expect order_times(:main, start) == [0, 1000, 2000, 3000, 3000, 4000, 4000, 5000, 5000]
+    expect process.stdout().count("ALARM") == 3
+  }))
+}
+
 test "a second answer to an old order doesn't confirm the next one" {
   in_house(() => with_valves(laundry: silent, process => {
     tell("leak washer")

@@ -36,7 +36,7 @@ pub type Supervisor {
   pub readonly policy: Policy,
   run: u64,
   orders_issued: u64 = 0,
-  pending: Map<Zone, Closure> = Map(),
+  pub readonly pending: Map<Zone, Closure> = Map(),
   pub readonly is_stopping: Bool = false,
   // These zones start no more closures, or wet sensors could take turns to hold off a stop forever.
   ended_while_stopping: Set<Zone> = Set(),

@@ -67,15 +67,32 @@ fn Watcher.run_until_stopped(
   // Once it may exit, it waits for nothing more.
   claim before Watcher.handle_next_event(watcher, _, _) { not watcher.supervisor.may_exit() }
 
-  while not @supervisor.may_exit() {
-    @handle_next_event(socket, signals)
+  // Every wait for an event is part of a whole round.
+  claim never uses Watcher.handle_next_event except [Watcher.run_round]
 
-    // Replies come before deadlines, so that a valve isn't blamed when this program was slow.
-    @handle_waiting_datagrams(socket)
-    @check_deadlines()
-    for order in replace(edit @unsent, []) {
-      if not start_sending(order) { panic("nothing cancels the event loop") }
-    }
+  while not @supervisor.may_exit() { @run_round(socket, signals, start_sending) }
+}
+
+// Waits for an event, and then does all that's due.
+fn Watcher.run_round(
+  edit self,
+  socket: net.Socket,
+  signals: SignalQueue,
+  start_sending: fn(take Order) -> Bool,
+) {
+  // Every round checks the deadlines against the clock, once it has read the waiting replies.
+  claim Watcher.check_deadlines called
+  claim before Watcher.check_deadlines(_, now) {
+    last Clock.monotonic returned now and Watcher.handle_waiting_datagrams returned _
+  }
+
+  @handle_next_event(socket, signals)
+
+  // Replies come before deadlines, so that a valve isn't blamed when this program was slow.
+  @handle_waiting_datagrams(socket)
+  @check_deadlines(Clock.monotonic())
+  for order in replace(edit @unsent, []) {
+    if not start_sending(order) { panic("nothing cancels the event loop") }
   }
 }
 
@@ -138,9 +155,24 @@ fn Watcher.handle_datagram(edit self, datagram: [u8]) {
   }
 }
 
-fn Watcher.check_deadlines(edit self) {
-  now = Clock.monotonic()
-  for zone in @supervisor.pending_zones() {
+fn Watcher.check_deadlines(edit self, now: MonotonicTime) {
+  // Every closure whose time has run out moves on, and no other does.
+  claim every zone, was in old @supervisor.pending {
+    (@supervisor.pending.get(zone) == was) == (now < was.deadline)
+  }
+
+  spec before = @supervisor.pending
+  zones = @supervisor.pending_zones()
+  for done, zone in zones {
+    invariant every at in done..zones.size {
+      @supervisor.pending.get(zones[at]) == before.get(zones[at])
+    }
+
+    invariant every at in 0..done {
+      before.get(zones[at]) is some(was)
+        and (@supervisor.pending.get(zones[at]) == was) == (now < was.deadline)
+    }
+
     if @supervisor.check_deadline(zone, now) is some(decision) { @carry_out(zone, decision) }
   }
 }
