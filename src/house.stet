@@ -14,7 +14,7 @@ pub data Branch { valve: Name, address: Setting, sensors: List<Name> }
 pub type House {
   pub readonly listen_host: Host,
   pub readonly listen_port: net.Port,
-  addresses: Map<Valve, settings.Peer> = Map(),
+  pub readonly addresses: Map<Valve, settings.Peer> = Map(),
   zones: Map<Text, Zone> = Map(),
 }
 

@@ -381,3 +381,28 @@ test "an order that hangs as it's sent delays no other" with Udp = StalledLink {
     expect process.stdout().count("couldn't send to the laundry valve") == 3
   }))
 }
+
+test "more hanging orders than the queue holds delay no other" with Udp = StalledLink {} {
+  stalled = List.filled_by(200, number => "stalled{number}")
+  branches = stalled.map(name => {
+    "\{\"valve\": \"{name}\", \"address\": \"127.0.0.1:7402\", \"sensors\": [\"{name}\"]},"
+  })
+
+  in_house(() => {
+    write_file(
+      "house.json",
+      house_json.replace(`"branches": [`, `"branches": [` + branches.join("")),
+    )
+    with_valves(_ => {
+      start = Clock.monotonic()
+      for sensor in stalled {
+        tell("leak {sensor}")
+        wait(1ms)
+      }
+
+      tell("leak sink")
+      wait(10ms)
+      expect order_times(:kitchen, start) == [200]
+    })
+  })
+}

@@ -28,13 +28,19 @@ type Watcher {
 // Runs until a signal has asked it to stop and every closure has ended. A signal is just another
 // event, and cancels nothing.
 pub fn run(house: House, socket: net.Socket, signals: SignalQueue, policy: Policy) -> Outcome {
+  claim never uses Udp.send except [send]
+
   supervisor = Supervisor(policy, run: u64(Random.below(Int.max_value())))
   var watcher = Watcher { house, supervisor }
   report.started(house.listen_host, house.listen_port.number())
   queue.Queue<Order>.new(64).feed_workers(
     max_tasks: tasks.unlimited,
     start_sending => watcher.run_until_stopped(socket, signals, start_sending),
-    order => send(house, socket, order, policy.timeout),
+    order => {
+      claim send(order: order) called
+
+      send(house, socket, order, policy.timeout)
+    },
   ) catch _ {
     panic("a task that sends an order neither panics nor is canceled")
   }
@@ -45,6 +51,14 @@ pub fn run(house: House, socket: net.Socket, signals: SignalQueue, policy: Polic
 
 // An order that can't be sent uses up a try like one that's lost, so it too leads to the main.
 fn send(house: House, socket: net.Socket, order: Order, timeout: Duration) {
+  claim Udp.send.calls.size == 1
+  claim before Udp.send(_, host, port, bytes) {
+    house.addresses.get(order.valve) is some(own)
+      and host == own.host
+      and port == own.port
+      and bytes == order.message()
+  }
+
   address = house.address_of(order.valve)
   outcome =
     tasks.limit_waits(timeout, () => Udp.send(socket, address.host, address.port, order.message()))
@@ -57,6 +71,8 @@ fn Watcher.run_until_stopped(
   signals: SignalQueue,
   start_sending: fn(take Order) -> Bool,
 ) {
+  proved require @unsent.is_empty()
+
   claim @supervisor.may_exit()
 
   // Nothing begins a stop but a signal, or a socket that has failed.
@@ -80,24 +96,57 @@ fn Watcher.run_round(
   signals: SignalQueue,
   start_sending: fn(take Order) -> Bool,
 ) {
+  proved require @unsent.is_empty()
+
   // Every round checks the deadlines against the clock, once it has read the waiting replies.
   claim Watcher.check_deadlines called
   claim before Watcher.check_deadlines(_, now) {
     last Clock.monotonic returned now and Watcher.handle_waiting_datagrams returned _
   }
 
+  // The orders that are handed over to be sent are just those that this round decided on.
+  claim every order: Order { not was_decided(order) or hand_over(order) called }
+  claim before hand_over(order, _) { was_decided(order) }
+  claim @unsent.is_empty()
+
   @handle_next_event(socket, signals)
 
   // Replies come before deadlines, so that a valve isn't blamed when this program was slow.
   @handle_waiting_datagrams(socket)
   @check_deadlines(Clock.monotonic())
-  for order in replace(edit @unsent, []) {
-    if not start_sending(order) { panic("nothing cancels the event loop") }
+  hand_over_all(replace(edit @unsent, []), start_sending)
+}
+
+fn hand_over_all(orders: [Order], start_sending: fn(take Order) -> Bool) {
+  claim every order in orders { hand_over(order) called }
+
+  for done, order in orders {
+    invariant every at in 0..done { hand_over(orders[at]) called }
+
+    hand_over(order, start_sending)
+  }
+}
+
+fn hand_over(order: Order, start_sending: fn(take Order) -> Bool) {
+  if not start_sending(order) { panic("nothing cancels the event loop") }
+}
+
+// The supervisor has decided on this order, or on another try of it, during the current call.
+spec fn was_decided(order: Order) -> Bool {
+  Supervisor.report_leak returned :start(order)
+    or Supervisor.check_deadline returned some(:retry(order, _))
+    or Supervisor.check_deadline returned some(:escalate(order))
+}
+
+spec fn Watcher.has_queued_decisions(self, earlier: Watcher) -> Bool {
+  every order: Order {
+    @unsent.has(order) == (earlier.unsent.has(order) or was_decided(order))
   }
 }
 
 // Waits for a datagram or a signal, but not past the next deadline.
 fn Watcher.handle_next_event(edit self, socket: net.Socket, signals: SignalQueue) {
+  claim @has_queued_decisions(old self)
   claim before SignalQueue.next(_, wait) {
     any Clock.monotonic returned now { wait == (old @supervisor).next_deadline() - now }
   }
@@ -132,7 +181,11 @@ fn Watcher.request_stop(edit self) {
 }
 
 fn Watcher.handle_waiting_datagrams(edit self, socket: net.Socket) {
+  claim @has_queued_decisions(old self)
+
   for _ in 0..max_datagrams_per_round {
+    invariant @has_queued_decisions(old self)
+
     var datagram = List<u8>()
     if Udp.receive_now(socket, edit datagram, max_datagram_size) is not :ok(_, _) { return }
     @handle_datagram(datagram)
@@ -161,9 +214,12 @@ fn Watcher.check_deadlines(edit self, now: MonotonicTime) {
     (@supervisor.pending.get(zone) == was) == (now < was.deadline)
   }
 
+  claim @has_queued_decisions(old self)
+
   spec before = @supervisor.pending
   zones = @supervisor.pending_zones()
   for done, zone in zones {
+    invariant @has_queued_decisions(old self)
     invariant every at in done..zones.size {
       @supervisor.pending.get(zones[at]) == before.get(zones[at])
     }
