@@ -27,6 +27,10 @@ fn main() -> u8 {
     }
   }
 
+  // The exit code is 1 just when there was an alarm.
+  claim (result == 1) == (watch.run returned :alarm_raised)
+  claim never uses supervisor.Supervisor.check_deadline except [watch.run]
+
   options = cli.read<Options>("leakguard") catch e { return cli.report(e) }
   house = load_house() catch e { return io.report(2, "leakguard: {e}") }
   socket = net.listen_udp(house.listen_host, house.listen_port) catch e {

@@ -19,6 +19,10 @@ pub shared port Output = Backlog { add, take_text, close, is_empty, is_closed }
 pub type Backlog { lines: List<Text> = [], dropped: Int = 0, has_ended: Bool = false }
 
 pub fn Backlog.add(edit self, line: Str, urgency: Urgency) {
+  // No waiting line is lost, and an alarm joins them however many there are.
+  claim (old @lines).is_prefix_of(@lines)
+  claim if urgency is :alarm { @lines == old @lines + ["{line}\n"] }
+
   if urgency is :alarm or @lines.size < max_waiting_lines {
     @lines.push("{line}\n")
   } else {

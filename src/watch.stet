@@ -6,6 +6,7 @@ import queue
 import sockets { SignalQueue }
 import tasks
 import ./house { House }
+import ./output { Output }
 import ./protocol { Order }
 import ./report
 import ./supervisor { Decision, Policy, Supervisor, Zone }
@@ -25,9 +26,21 @@ type Watcher {
   outcome: Outcome = :no_alarm,
 }
 
+// The main has stayed silent, or the socket has failed, during the current call.
+spec fn has_raised_alarm() -> Bool {
+  Supervisor.check_deadline returned some(:alarm(_)) or Udp.receive returned :closed | :malformed
+}
+
+// An alarm reaches both the outcome and the output, and nothing else changes the outcome.
+spec fn Watcher.has_noted_alarms(self, earlier: Watcher) -> Bool {
+  (@outcome is :alarm_raised) == (earlier.outcome is :alarm_raised or has_raised_alarm())
+    and (not has_raised_alarm() or Output.add(urgency: :alarm) called)
+}
+
 // Runs until a signal has asked it to stop and every closure has ended. A signal is just another
 // event, and cancels nothing.
 pub fn run(house: House, socket: net.Socket, signals: SignalQueue, policy: Policy) -> Outcome {
+  claim (result is :alarm_raised) == has_raised_alarm()
   claim never uses Udp.send except [send]
 
   supervisor = Supervisor(policy, run: u64(Random.below(Int.max_value())))
@@ -74,6 +87,7 @@ fn Watcher.run_until_stopped(
   proved require @unsent.is_empty()
 
   claim @supervisor.may_exit()
+  claim @has_noted_alarms(old self)
 
   // Nothing begins a stop but a signal, or a socket that has failed.
   claim before Supervisor.request_stop(_) {
@@ -86,7 +100,11 @@ fn Watcher.run_until_stopped(
   // Every wait for an event is part of a whole round.
   claim never uses Watcher.handle_next_event except [Watcher.run_round]
 
-  while not @supervisor.may_exit() { @run_round(socket, signals, start_sending) }
+  while not @supervisor.may_exit() {
+    invariant @has_noted_alarms(old self)
+
+    @run_round(socket, signals, start_sending)
+  }
 }
 
 // Waits for an event, and then does all that's due.
@@ -108,6 +126,7 @@ fn Watcher.run_round(
   claim every order: Order { not was_decided(order) or hand_over(order) called }
   claim before hand_over(order, _) { was_decided(order) }
   claim @unsent.is_empty()
+  claim @has_noted_alarms(old self)
 
   @handle_next_event(socket, signals)
 
@@ -147,6 +166,7 @@ spec fn Watcher.has_queued_decisions(self, earlier: Watcher) -> Bool {
 // Waits for a datagram or a signal, but not past the next deadline.
 fn Watcher.handle_next_event(edit self, socket: net.Socket, signals: SignalQueue) {
   claim @has_queued_decisions(old self)
+  claim @has_noted_alarms(old self)
   claim before SignalQueue.next(_, wait) {
     any Clock.monotonic returned now { wait == (old @supervisor).next_deadline() - now }
   }
@@ -182,8 +202,10 @@ fn Watcher.request_stop(edit self) {
 
 fn Watcher.handle_waiting_datagrams(edit self, socket: net.Socket) {
   claim @has_queued_decisions(old self)
+  claim @has_noted_alarms(old self)
 
   for _ in 0..max_datagrams_per_round {
+    invariant @has_noted_alarms(old self)
     invariant @has_queued_decisions(old self)
 
     var datagram = List<u8>()
@@ -215,10 +237,12 @@ fn Watcher.check_deadlines(edit self, now: MonotonicTime) {
   }
 
   claim @has_queued_decisions(old self)
+  claim @has_noted_alarms(old self)
 
   spec before = @supervisor.pending
   zones = @supervisor.pending_zones()
   for done, zone in zones {
+    invariant @has_noted_alarms(old self)
     invariant @has_queued_decisions(old self)
     invariant every at in done..zones.size {
       @supervisor.pending.get(zones[at]) == before.get(zones[at])

@@ -8,6 +8,7 @@ import signal
 import socket
 import subprocess
 import threading
+import time
 
 SUPERVISOR = ("127.0.0.1", int(os.environ["PORT"]))
 PATIENCE = 30  # In seconds. Only a failing test waits this long.
@@ -102,6 +103,33 @@ def a_flood_and_unread_output_hold_nothing_up():
         assert process.wait(PATIENCE) == 1
 
 
+def overfill_output(branches):
+    """Has the program print more lines than the pipe and its own backlog hold."""
+    for _ in range(6000):
+        tell(branches, "leak s1")
+        confirm_next(branches)
+
+
+def an_alarm_waits_for_a_slow_reader():
+    with house(2, "500ms") as (process, main, branches):
+        overfill_output(branches)
+        tell(branches, "leak s0")
+        for _ in range(3):
+            assert next_order(main)[0] == "main"
+        process.terminate()
+        time.sleep(1.5)  # The alarm is raised meanwhile, and the last lines then wait for 5 s.
+        output, _ = process.communicate(timeout=PATIENCE)
+        assert process.returncode == 1 and "more left out" in output
+        assert output.count("v0: ALARM") == 1
+
+
+def output_that_is_never_read_is_reported_as_lost():
+    with house(2, "5s") as (process, _, branches):
+        overfill_output(branches)
+        process.terminate()
+        assert process.wait(PATIENCE) == 3
+
+
 def a_closed_pipe_does_not_end_it():
     with house(1, "5s") as (process, _, branches):
         process.stdout.close()
@@ -132,3 +160,5 @@ a_leak_that_arrives_with_the_stop_is_not_lost()
 a_closed_pipe_does_not_end_it()
 a_thousand_closures_can_be_pending()
 a_flood_and_unread_output_hold_nothing_up()
+an_alarm_waits_for_a_slow_reader()
+output_that_is_never_read_is_reported_as_lost()
