@@ -18,26 +18,60 @@ pub type House {
   zones: Map<Text, Zone> = Map(),
 }
 
+spec fn Branch.lists(self, sensor: Str) -> Bool {
+  any own in @sensors { own == sensor }
+}
+
+// The valve is reached at the address that's written for it.
+spec fn House.reaches(self, valve: Valve, address: Setting) -> Bool {
+  @addresses.get(valve) is some(peer) and settings.parse_peer(address) == peer
+}
+
+// Each of the branch's sensors leads to its valve, and that valve to its address.
+spec fn House.is_wired_for(self, branch: Branch) -> Bool {
+  @reaches(:branch(branch.valve), branch.address)
+    and every sensor in branch.sensors { @zones.get(sensor) == :branch(branch.valve) }
+}
+
 // Refuses at the start the mistakes that would otherwise show only during a leak.
 pub fn House.new(file: HouseFile) -> House {
+  claim if succeeds { result.reaches(:main, file.main) }
+  claim if succeeds {
+    every branch in file.branches { result.is_wired_for(branch) }
+  }
+
+  // A sensor that the file doesn't list belongs to no branch.
+  claim if succeeds {
+    every sensor, _ in result.zones {
+      any branch in file.branches { branch.lists(sensor) }
+    }
+  }
+
   (listen_host, listen_port) =
     settings.parse_address(file.listen) else fail bad_address(file.listen)
   if not is_ipv4(listen_host) or listen_port == 0 { fail bad_address(file.listen) }
 
   var house = House { listen_host, listen_port }
   house.add_valve(:main, file.main)
-  for branch in file.branches {
-    house.add_valve(Valve.named(branch.valve), branch.address)
-    for sensor in branch.sensors {
-      if house.zones.has(sensor) { fail invalid("the sensor {sensor} is listed twice") }
-      house.zones[sensor] = :branch(branch.valve)
+  for done, branch in file.branches {
+    invariant house.reaches(:main, file.main)
+    invariant every at in 0..done { house.is_wired_for(file.branches[at]) }
+    invariant every sensor, _ in house.zones {
+      any at in 0..done { file.branches[at].lists(sensor) }
     }
+
+    house.add_valve(Valve.named(branch.valve), branch.address)
+    house.add_sensors(branch)
   }
 
   house
 }
 
-pub fn House.zone_of(self, sensor: Str) -> Zone { @zones.get(sensor) else :unlisted }
+pub fn House.zone_of(self, sensor: Str) -> Zone {
+  claim if @zones.get(sensor) is some(zone) { result == zone } else { result is :unlisted }
+
+  @zones.get(sensor) else :unlisted
+}
 
 pub fn House.address_of(self, valve: Valve) -> settings.Peer {
   @addresses.get(valve) else panic("orders go only to the main and to the branches in the file")
@@ -55,6 +89,21 @@ fn House.add_valve(edit self, valve: Valve, address: Setting) {
   }
 
   @addresses[valve] = peer
+}
+
+fn House.add_sensors(edit self, branch: Branch) {
+  claim identical(@addresses, old @addresses)
+  claim if succeeds {
+    every sensor in branch.sensors { @zones.get(sensor) == :branch(branch.valve) }
+  }
+
+  claim every sensor, zone in old @zones { @zones.get(sensor) == zone }
+  claim every sensor, _ in @zones { (old @zones).has(sensor) or branch.lists(sensor) }
+
+  for sensor in branch.sensors {
+    if @zones.has(sensor) { fail invalid("the sensor {sensor} is listed twice") }
+    @zones[sensor] = :branch(branch.valve)
+  }
 }
 
 // Host names aren't allowed, since looking one up could stall or fail just when it's needed.

@@ -1,6 +1,7 @@
 // These run the real main against played devices. Unless a test passes its own options, each valve
 // gets three tries of one second.
 
+import net
 import tasks
 import server/scenarios { HostProcess, run_command, wait, write_file }
 import ./devices {
@@ -174,6 +175,83 @@ test "a sensor that isn't in the file closes the main" {
     wait(1s)
     expect events(process).last() == "unlisted sensor: CLOSED the main valve (order 1)"
   }))
+}
+
+// Names that are easy to mix up. A sensor and a valve may have the same one.
+table Label | word: Text {
+  plain     | "tub"
+  capital   | "Tub"
+  longer    | "tub-2"
+  dotted    | "tub.2_b"
+  keyword   | "closed"
+  near_main | "Main"
+}
+
+// Several valves may be behind one of these.
+table Hub | host: Host  | port: net.Port {
+  first   | "127.0.0.1" | 7401
+  second  | "127.0.0.1" | 7402
+  third   | "127.0.0.2" | 7401
+}
+
+fn Hub.address(self) -> Text { "{@host}:{@port}" }
+
+fn house_text(main_hub: Hub, hubs: Map<Label, Hub>, valves: Map<Label, Label>) -> Text {
+  branches = hubs.map((valve, hub) => {
+    sensors =
+      valves.keys().filter(sensor => valves[sensor] == valve).map(sensor => "\"{sensor.word}\"")
+    """
+      \{"valve": "{valve.word}", "address": "{hub.address()}", "sensors": [{sensors.join(",")}]}
+      """
+  })
+
+  """
+    \{"listen": "127.0.0.1:7400", "main": "{main_hub.address()}", "branches": [{branches.join(",")}]}
+    """
+}
+
+// Takes the orders that have arrived at each hub, without their ids.
+fn take_orders(sockets: [net.Socket]) -> List<(Hub, Text)> {
+  var orders = List<(Hub, Text)>()
+  for hub in Hub.all {
+    var datagram = List<u8>()
+    while Udp.receive_now(sockets[Int(hub)], edit datagram, 1000) is :ok(_, _) {
+      orders.push((hub, "{datagram.utf8_lossy().cut_last(' ').0}"))
+      datagram.clear()
+    }
+  }
+
+  orders
+}
+
+test "in any house, a leak's order goes to its own valve and nowhere else" (
+  main_hub: Hub,
+  hubs: Map<Label, Hub>,      // by valve
+  valves: Map<Label, Label>,  // by sensor, which is unlisted if the house has no such valve
+  wet: Label,
+) {
+  expected = if valves.get(wet) is some(valve) and hubs.get(valve) is some(hub) {
+    (hub, "close {valve.word}")
+  } else {
+    (main_hub, "close main")
+  }
+
+  in_house(() => {
+    write_file("house.json", house_text(main_hub, hubs, valves))
+    sockets = Hub.all.map(hub => net.listen_udp(hub.host, hub.port) catch _ {
+      panic("a hub's port is taken")
+    })
+
+    _ = start_supervisor("--tries 1 --timeout 1s")
+    tell("leak {wet.word}")
+    wait(900ms)
+    expect take_orders(sockets) == [expected]
+
+    // A silent branch leads to the main's own address.
+    wait(1s)
+    expect take_orders(sockets)
+      == if expected.1 == "close main" { [] } else { [(main_hub, "close main")] }
+  })
 }
 
 test "it refuses to start with a bad option, a bad file or a port that's taken" {
