@@ -28,6 +28,22 @@ expect parse([0xff, 0xfe]) is none
 expect parse("leak {"a".repeat(64)}") is not none
 expect parse("leak {"a".repeat(65)}") is none
 
+test "a name is made of just the bytes that README.md lists, and is read as it was written" {
+  allowed = "abcdefghijklmnopqrstuvwxyzABCDEFGHIJKLMNOPQRSTUVWXYZ0123456789.-_"
+  for code in 0..256 {
+    byte = u8(code)
+    name = concat(["a", [byte], "z"])
+    leak = parse(concat(["leak ", name]))
+    reply = parse(concat(["closed ", name, " 7-1"]))
+    if allowed.bytes.has(byte) {
+      expect leak is some(:leak(sensor)) and sensor.bytes == name
+      expect reply is some(:closed(Order { valve: :branch(valve), .. })) and valve.bytes == name
+    } else {
+      expect leak is none and reply is none
+    }
+  }
+}
+
 test "a valve confirms an order by repeating its words" (run: u64, number: u64) {
   order = Order { valve: :branch("laundry"), run, number }
   expect parse(order.message().replace("close ", "closed ")) == :closed(order)

@@ -42,6 +42,8 @@ spec fn Watcher.has_noted_alarms(self, earlier: Watcher) -> Bool {
 pub fn run(house: House, socket: net.Socket, signals: SignalQueue, policy: Policy) -> Outcome {
   claim (result is :alarm_raised) == has_raised_alarm()
   claim never uses Udp.send except [send]
+  claim never uses Supervisor.report_leak except [Watcher.handle_datagram]
+  claim never uses Supervisor.confirm except [Watcher.handle_datagram]
 
   supervisor = Supervisor(policy, run: u64(Random.below(Int.max_value())))
   var watcher = Watcher { house, supervisor }
@@ -167,6 +169,10 @@ spec fn Watcher.has_queued_decisions(self, earlier: Watcher) -> Bool {
 fn Watcher.handle_next_event(edit self, socket: net.Socket, signals: SignalQueue) {
   claim @has_queued_decisions(old self)
   claim @has_noted_alarms(old self)
+  claim after Udp.receive(_, received, _) returned :ok(_, _) {
+    Watcher.handle_datagram(_, received) called
+  }
+
   claim before SignalQueue.next(_, wait) {
     any Clock.monotonic returned now { wait == (old @supervisor).next_deadline() - now }
   }
@@ -203,8 +209,15 @@ fn Watcher.request_stop(edit self) {
 fn Watcher.handle_waiting_datagrams(edit self, socket: net.Socket) {
   claim @has_queued_decisions(old self)
   claim @has_noted_alarms(old self)
+  claim after Udp.receive_now(_, received, _) returned :ok(_, _) {
+    Watcher.handle_datagram(_, received) called
+  }
 
   for _ in 0..max_datagrams_per_round {
+    invariant after Udp.receive_now(_, received, _) returned :ok(_, _) {
+      Watcher.handle_datagram(_, received) called
+    }
+
     invariant @has_noted_alarms(old self)
     invariant @has_queued_decisions(old self)
 
@@ -215,6 +228,21 @@ fn Watcher.handle_waiting_datagrams(edit self, socket: net.Socket) {
 }
 
 fn Watcher.handle_datagram(edit self, datagram: [u8]) {
+  // The supervisor hears of a leak in the sensor's own zone, and at the present time.
+  claim if protocol.parse(datagram) is some(:leak(_)) { Supervisor.report_leak called }
+  claim before Supervisor.report_leak(_, zone, now) {
+    protocol.parse(datagram) is some(:leak(sensor))
+      and zone == (old @house).zone_of(sensor)
+      and last Clock.monotonic returned now
+  }
+
+  // It hears of a reply just as the valve wrote it.
+  claim if protocol.parse(datagram) is some(:closed(_)) { Supervisor.confirm called }
+  claim before Supervisor.confirm(_, order) { protocol.parse(datagram) == :closed(order) }
+
+  claim @has_queued_decisions(old self)
+  claim @has_noted_alarms(old self)
+
   message = protocol.parse(datagram) else return report.unreadable_message()
   match message {
     :leak(sensor) => {
