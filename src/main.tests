@@ -342,6 +342,35 @@ test "a socket that fails raises an alarm, and pending closures still reach the 
   })
 }
 
+test "a socket that keeps failing is tried again at each deadline, and the stop still ends" {
+  in_house(() => {
+    process = start_supervisor()
+    tell("leak washer")
+    wait(100ms)
+    for _ in 1..=5 { Udp.receive.answer_next(:closed) }
+    for second in 1..=5 {
+      wait(1s)
+      expect process.stdout().count("ALARM: the socket failed") == second
+    }
+
+    expect process.wait_for_exit(1s) == 1
+    expect process.stdout().contains("ALARM: the main valve")
+  })
+}
+
+test "an order that can't be sent is reported, and uses up a try" {
+  in_house(() => with_valves(laundry: silent, process => {
+    start = Clock.monotonic()
+    tell("leak washer")
+    wait(100ms)
+    Udp.send.answer_next(each(:refused, :closed, :malformed))
+    wait(10s)
+    expect process.stdout().count("couldn't send to the laundry valve") == 1
+    expect order_times(:laundry, start) == [0, 2000]
+    expect order_times(:main, start) == [3000]
+  }))
+}
+
 test "valves still close after the output's reader has gone" {
   (main_valve, code) = each((Manner {}, 3), (silent, 1))
   in_house(() => with_valves(main: main_valve, laundry: silent, process => {
@@ -410,6 +439,30 @@ test "two leaks keep their own timetables, whatever the valves do and whenever t
 
     expect order_times(:main, start) == main_times.sorted()
     expect code == expected_code
+  }))
+}
+
+test "with every sensor wet, a stop ends within one closure's time, whatever the valves do" (
+  main_valve: Quirk,
+  laundry: Quirk,
+  kitchen: Quirk,
+  stop_after: Tenths,
+) {
+  in_house(() => with_valves(main_valve.manner(), laundry.manner(), kitchen.manner(), process => {
+    // The sensors repeat every 100 ms, so each zone's last closure starts that soon after the stop.
+    for tenth in 0..=stop_after + 61 {
+      for sensor in ["washer", "sink", "attic"] { tell("leak {sensor}") }
+      if tenth == stop_after { process.signal(:term) }
+      wait(100ms)
+    }
+
+    output = process.stdout()
+    expect process.exit_code() == if main_valve.confirms { 0 } else { 1 }
+    for zone in ["laundry", "kitchen", "unlisted sensor"] {
+      started = output.count("{zone}: LEAK")
+      expect started > 0
+      expect output.count("{zone}: CLOSED") + output.count("{zone}: ALARM") == started
+    }
   }))
 }
 
