@@ -169,6 +169,39 @@ test "an answer from before a restart confirms nothing" {
   }))
 }
 
+test "no two runs give their orders the same id" {
+  in_house(() => with_valves(laundry: silent, first => {
+    var process = first
+    for _ in 0..20 {
+      tell("leak washer")
+      wait(100ms)
+      process.signal(:kill)
+      _ = process.wait_for_exit(1s)
+      process = start_supervisor()
+    }
+
+    expect Set.of(Valves.heard_by(:laundry).map(heard => heard.id)).size == 20
+  }))
+}
+
+test "the longest names fit in a leak, an order and a reply" {
+  sensor = "s".repeat(64)
+  valve = "v".repeat(64)
+  in_house(() => {
+    write_file("house.json", house_json.replace("washer", sensor).replace("laundry", valve))
+    socket = net.listen_udp("127.0.0.1", FakeValve.laundry.port)
+    process = start_supervisor()
+    tell("leak {sensor}\r\n")
+    wait(100ms)
+
+    var order = List<u8>()
+    expect Udp.receive_now(socket, edit order, 1000) is :ok(_, _)
+    tell(order.replace("close ", "closed "))
+    wait(100ms)
+    expect process.stdout().contains("{valve}: CLOSED the {valve} valve")
+  })
+}
+
 test "a sensor that isn't in the file closes the main" {
   in_house(() => with_valves(process => {
     tell("leak attic")
@@ -381,6 +414,16 @@ test "valves still close after the output's reader has gone" {
     expect order_times(:main, start).first() == 3000
     process.signal(:term)
     expect process.wait_for_exit(1s) == code
+  }))
+}
+
+test "an alarm is printed even though an earlier line couldn't be" {
+  in_house(() => with_valves(main: silent, laundry: silent, process => {
+    Stdout.write_unbuffered.answer_next(:failed(:full))
+    tell("leak washer")
+    wait(10s)
+    expect not process.stdout().contains("LEAK")
+    expect process.stdout().contains("laundry: ALARM")
   }))
 }
 
