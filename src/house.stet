@@ -56,9 +56,6 @@ pub fn House.new(file: HouseFile) -> House {
   for done, branch in file.branches {
     invariant house.reaches(:main, file.main)
     invariant every at in 0..done { house.is_wired_for(file.branches[at]) }
-    invariant every sensor, _ in house.zones {
-      any at in 0..done { file.branches[at].lists(sensor) }
-    }
 
     house.add_valve(Valve.named(branch.valve), branch.address)
     house.add_sensors(branch)

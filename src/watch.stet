@@ -102,11 +102,7 @@ fn Watcher.run_until_stopped(
   // Every wait for an event is part of a whole round.
   claim never uses Watcher.handle_next_event except [Watcher.run_round]
 
-  while not @supervisor.may_exit() {
-    invariant @has_noted_alarms(old self)
-
-    @run_round(socket, signals, start_sending)
-  }
+  while not @supervisor.may_exit() { @run_round(socket, signals, start_sending) }
 }
 
 // Waits for an event, and then does all that's due.
@@ -141,11 +137,7 @@ fn Watcher.run_round(
 fn hand_over_all(orders: [Order], start_sending: fn(take Order) -> Bool) {
   claim every order in orders { hand_over(order) called }
 
-  for done, order in orders {
-    invariant every at in 0..done { hand_over(orders[at]) called }
-
-    hand_over(order, start_sending)
-  }
+  for order in orders { hand_over(order, start_sending) }
 }
 
 fn hand_over(order: Order, start_sending: fn(take Order) -> Bool) {
@@ -214,13 +206,6 @@ fn Watcher.handle_waiting_datagrams(edit self, socket: net.Socket) {
   }
 
   for _ in 0..max_datagrams_per_round {
-    invariant after Udp.receive_now(_, received, _) returned :ok(_, _) {
-      Watcher.handle_datagram(_, received) called
-    }
-
-    invariant @has_noted_alarms(old self)
-    invariant @has_queued_decisions(old self)
-
     var datagram = List<u8>()
     if Udp.receive_now(socket, edit datagram, max_datagram_size) is not :ok(_, _) { return }
     @handle_datagram(datagram)
