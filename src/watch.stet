@@ -44,6 +44,7 @@ pub fn run(house: House, socket: net.Socket, signals: SignalQueue, policy: Polic
   claim never uses Udp.send except [send]
   claim never uses Supervisor.report_leak except [Watcher.handle_datagram]
   claim never uses Supervisor.confirm except [Watcher.handle_datagram]
+  claim never uses Supervisor.check_deadline except [Watcher.check_deadlines]
 
   supervisor = Supervisor(policy, run: u64(Random.below(Int.max_value())))
   var watcher = Watcher { house, supervisor }
@@ -99,8 +100,9 @@ fn Watcher.run_until_stopped(
   // Once it may exit, it waits for nothing more.
   claim before Watcher.handle_next_event(watcher, _, _) { not watcher.supervisor.may_exit() }
 
-  // Every wait for an event is part of a whole round.
+  // Every wait for an event is part of a whole round, and one supervisor sees them all.
   claim never uses Watcher.handle_next_event except [Watcher.run_round]
+  claim never uses Supervisor.new
 
   while not @supervisor.may_exit() { @run_round(socket, signals, start_sending) }
 }
@@ -248,6 +250,9 @@ fn Watcher.check_deadlines(edit self, now: MonotonicTime) {
   claim every zone, was in old @supervisor.pending {
     (@supervisor.pending.get(zone) == was) == (now < was.deadline)
   }
+
+  // The next try's time counts from now, however late this one is noticed.
+  claim before Supervisor.check_deadline(_, _, time) { time == now }
 
   claim @has_queued_decisions(old self)
   claim @has_noted_alarms(old self)
