@@ -44,19 +44,55 @@ that opens a valve.
 
 ## What's proved, and what's tested
 
-These are proved of the code that decides what to do (src/supervisor.stet):
+### Proved
+
+The file (src/house.stet). If it's accepted:
+- Each sensor leads to the branch that lists it, and any other sensor to no branch.
+- Each valve, and the main, has the address that's written for it.
+
+The decisions (src/supervisor.stet):
 - A branch's leak starts an order for that branch's valve, unless its closure is already pending or
-  has ended during the current stop.
+  has ended during the current stop. An unlisted sensor's leak does the same for the main.
 - A closure ends only by a confirmation or an alarm, and within a bounded number of timeouts.
 - A branch's closure turns to the main only when its valve has had every try, each with its full
-  timeout. It ends in an alarm only when the main has had the same.
+  timeout. It ends in an alarm only when the main has had the same. The tries and the timeout are
+  the ones that were read from the command line.
 - A reply ends the one closure that's waiting for that very order. Any other reply changes nothing,
-  and no order's number is used twice in a run.
+  including one with another run's number, and no order's number is used twice in a run.
 - A leak, reply or timeout for one closure leaves every other closure as it was.
-- The event loop returns only once it's stopping and no closure is pending.
+- During a stop, a closure that ends is its branch's last. Each branch, and the unlisted sensors
+  together, can act on at most 2 × tries + 1 more leaks, timeouts and replies.
 
-The rest is only tested: reading the file and the messages, finding a sensor's branch, sending the
-orders on time, printing the alarm, signals, exit codes, and ignoring replies from before a restart.
-The tests run the whole command on a simulated network, with valves that answer late, twice or never.
-test/real_devices.py runs the built program with real sockets and signals, under a flood, with its
-output stuck or closed, and with a thousand closures pending.
+The event loop (src/watch.stet), which waits for an event and then does what's due, in rounds:
+- Each datagram that's received is parsed. A leak goes to the supervisor under its sensor's branch,
+  and a reply as it was parsed.
+- Every round moves on each closure whose time has run out, and times out no other. The limit that
+  it sets on its wait is the time to the earliest deadline.
+- Each order that's decided is handed over to be sent in that same round, and no other order is.
+- The task that gets an order tries to send its message once, to that valve's address.
+- A round that raises an alarm adds an alarm line to the waiting output, which keeps it however full
+  it is. The exit code is 1 just when the main stayed silent or the socket failed.
+- A signal that the loop receives begins a stop, and nothing else does but a failed socket. The loop
+  returns only once it's stopping and no closure is pending, and starts no round after that.
+
+### Where the proofs stop
+
+They're about calls that return, and take Stet's library and the clock on trust. A try's time counts
+from when it's decided, and not from when its datagram leaves. These are only tested:
+- Reading the JSON, the options and their defaults, and which files are accepted.
+- Parsing a message, and the wording of an order and of each printed line.
+- The queue between the loop and the sending tasks, and so that a send which hangs delays no other.
+- Real time: that orders leave promptly, that waiting replies are all read before a deadline is
+  checked, and how many seconds a stop takes.
+- Writing the waiting lines to standard output, catching signals, and exit codes 0, 2 and 3.
+- That each run draws a different number. It's random, so a repeat is unlikely but possible.
+
+Two things are checked at run time, by a panic: that an order's valve is in the file, and that the
+queue and its tasks are never canceled.
+
+### The tests
+
+They run the whole command on a simulated network, with generated houses, with valves that answer
+late, twice or never, and with sends, sockets and output that fail. test/real_devices.py runs the
+built program with real sockets and signals, under a flood, with its output slow, stuck or closed,
+and with a thousand closures pending.
