@@ -2,6 +2,7 @@
 // gets three tries of one second.
 
 import net
+import sim
 import tasks
 import server/scenarios { HostProcess, run_command, wait, write_file }
 import ./devices {
@@ -579,4 +580,49 @@ test "more hanging orders than the queue holds delay no other" with Udp = Stalle
       expect order_times(:kitchen, start) == [200]
     })
   })
+}
+
+// A machine that takes a while to send each order, and does nothing else while it reads "noise".
+data SlowHost { per_order: Duration = 0s, per_noise: Duration = 0s }
+
+SlowHost is Udp {
+  forward listen,
+    connect,
+    connect_public,
+    write,
+    write_all,
+    send_public,
+    receive,
+    reply,
+    reply_all,
+    close
+
+  fn send(self, socket: net.Socket, to: Host, port: net.Port, bytes: [u8]) -> Udp.send {
+    if bytes.starts_with("close ") { _ = tasks.sleep(@per_order) }
+    Udp.send(socket, to, port, bytes)
+  }
+
+  fn receive_now(self, socket: net.Socket, edit into: List<u8>, max_bytes: Int) -> Udp.receive_now {
+    received = Udp.receive_now(socket, edit into, max_bytes)
+    if into == "noise" { sim.block_core(@per_noise) }
+    received
+  }
+}
+
+test "a valve has its whole timeout, even if its order left late" {
+  with Udp = each(SlowHost { per_order: 900ms }, SlowHost { per_noise: 1s }) {
+    in_house(
+      () => with_valves(
+        laundry: Manner { delays: [500ms] },
+        options: "--tries 1 --timeout 1s",
+        process => {
+          tell("leak washer")
+          tell("noise")
+          wait(10s)
+          expect Valves.heard_by(:main).is_empty()
+          expect process.stdout().contains("CLOSED the laundry valve")
+        },
+      )
+    )
+  }
 }
