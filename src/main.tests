@@ -626,3 +626,27 @@ test "a valve has its whole timeout, even if its order left late" {
     )
   }
 }
+
+type Lag = Int where 0 <= it <= 9
+
+test "however slow the machine is, a timeout passes between each order and the next step" (
+  lag: Lag,
+  busy: Tenths,
+  noise_after: Tenths,
+) {
+  with Udp = SlowHost { per_order: 100ms * lag, per_noise: 100ms * busy } {
+    in_house(() => with_valves(main: silent, laundry: silent, process => {
+      tell("leak washer")
+      tell("noise")
+      wait(50ms * noise_after)
+      for _ in 0..2 { tell("noise") }
+      process.signal(:term)
+      expect process.wait_for_exit(1m) == 1
+
+      orders = Valves.heard_by(:laundry) + Valves.heard_by(:main)
+      expect orders.size == 6
+      steps = orders.map(heard => heard.at) + [Clock.monotonic()]
+      for at in 1..steps.size { expect steps[at] - steps[at - 1] >= 1s }
+    }))
+  }
+}
