@@ -28,7 +28,8 @@
 - Two leaks that both reach the main each give it their own order, and each needs its own reply.
 - A file is refused if it lists a sensor or a valve twice, names a branch `main`, has an unknown key,
   or listens on a loopback address while a valve is elsewhere.
-- An order that can't be sent is reported, and uses up a try.
+- A valve's timeout counts from when its order has left.
+- An order that can't be sent within the timeout is reported, and uses up a try.
 - If the socket fails, that's an alarm, and the command stops as if it had been asked to.
 - Output that isn't read never holds up a valve. Past 10,000 waiting lines, alarms are kept and the
   rest are only counted. At the end, the last lines get 5 s to be read.

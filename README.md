@@ -57,6 +57,7 @@ The decisions (src/supervisor.stet):
 - A branch's closure turns to the main only when its valve has had every try, each with its full
   timeout. It ends in an alarm only when the main has had the same. The tries and the timeout are
   the ones that were read from the command line.
+- A try has no deadline until the supervisor is told that it was sent.
 - A reply ends the one closure that's waiting for that very order. Any other reply changes nothing,
   including one with another run's number, and no order's number is used twice in a run.
 - A leak, reply or timeout for one closure leaves every other closure as it was.
@@ -69,7 +70,8 @@ The event loop (src/watch.stet), which waits for an event and then does what's d
 - Every round moves on each closure whose time has run out, and times out no other. The limit that
   it sets on its wait is the time to the earliest deadline.
 - Each order that's decided is handed over to be sent in that same round, and no other order is.
-- The task that gets an order tries to send its message once, to that valve's address.
+- The task that gets an order tries to send its message once, to that valve's address. It then
+  leaves the loop a receipt. If the order left, the receipt's time was read after that.
 - A round that raises an alarm adds an alarm line to the waiting output, which keeps it however full
   it is. The exit code is 1 just when the main stayed silent or the socket failed.
 - A signal that the loop receives begins a stop, and nothing else does but a failed socket. The loop
@@ -77,22 +79,23 @@ The event loop (src/watch.stet), which waits for an event and then does what's d
 
 ### Where the proofs stop
 
-They're about calls that return, and take Stet's library and the clock on trust. A try's time counts
-from when it's decided, and not from when its datagram leaves. These are only tested:
+They're about calls that return, and take Stet's library and the clock on trust.
+These are only tested:
 - Reading the JSON, the options and their defaults, and which files are accepted.
 - Parsing a message, and the wording of an order and of each printed line.
-- The queue between the loop and the sending tasks, and so that a send which hangs delays no other.
+- The queues between the loop and the sending tasks, and so that each receipt starts its try's timer,
+  and that a send which hangs delays no other.
 - Real time: that orders leave promptly, that waiting replies are all read before a deadline is
   checked, and how many seconds a stop takes.
 - Writing the waiting lines to standard output, catching signals, and exit codes 0, 2 and 3.
 - That each run draws a different number. It's random, so a repeat is unlikely but possible.
 
 Two things are checked at run time, by a panic: that an order's valve is in the file, and that the
-queue and its tasks are never canceled.
+queues take all that they're given.
 
 ### The tests
 
 They run the whole command on a simulated network, with generated houses, with valves that answer
-late, twice or never, and with sends, sockets and output that fail. test/real_devices.py runs the
-built program with real sockets and signals, under a flood, with its output slow, stuck or closed,
+late, twice or never, and on a slow machine, and with sends, sockets and output that fail.
+test/real_devices.py runs the built program with real sockets and signals, under a flood, with its output slow, stuck or closed,
 and with a thousand closures pending.

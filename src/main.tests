@@ -644,7 +644,12 @@ test "however slow the machine is, a timeout passes between each order and the n
       expect process.wait_for_exit(1m) == 1
 
       orders = Valves.heard_by(:laundry) + Valves.heard_by(:main)
-      expect orders.size == 6
+
+      // A send that takes longer than the timeout is given up, and reported.
+      given_up = process.stdout().count("couldn't send")
+      expect orders.size + given_up == 6
+      if lag + 3 * busy < 10 { expect given_up == 0 }
+
       steps = orders.map(heard => heard.at) + [Clock.monotonic()]
       for at in 1..steps.size { expect steps[at] - steps[at - 1] >= 1s }
     }))

@@ -11,8 +11,13 @@ pub data Policy { attempts: Attempts, timeout: Duration }
 // Where a leak is. Sensors that the house's file doesn't list have only the main to protect them.
 pub type Zone = branch(name: Text) | unlisted
 
-// A closure that's pending. Its order has been sent `attempt` times so far.
-pub data Closure { order: Order, attempt: Attempts, deadline: MonotonicTime }
+// A closure that's pending. Its order has been sent `attempt` times so far. It has no deadline
+// while the latest try is still on its way out, so that a delay here isn't held against the valve.
+pub data Closure { order: Order, attempt: Attempts, deadline: MonotonicTime? = none }
+
+pub spec fn Closure.is_overdue(self, now: MonotonicTime) -> Bool {
+  @deadline is some(deadline) and now >= deadline
+}
 
 pub type Decision =
   | start(Order)
@@ -84,18 +89,12 @@ spec fn Supervisor.differs_only_at(self, earlier: Supervisor, zone: Zone) -> Boo
   }
 }
 
-// The zone is waiting for this order, whose valve has a whole timeout from `now` to answer.
-spec fn Supervisor.has_just_sent(
-  self,
-  zone: Zone,
-  order: Order,
-  attempt: Int,
-  now: MonotonicTime,
-) -> Bool {
+// The zone is waiting for this try to be sent, and none of its time has been used.
+spec fn Supervisor.is_sending(self, zone: Zone, order: Order, attempt: Int) -> Bool {
   @pending.get(zone) is some(closure)
     and closure.order == order
     and closure.attempt == attempt
-    and closure.deadline == now + @policy.timeout
+    and closure.deadline is none
 }
 
 // How many more deadlines can pass before the zone's closure has ended.
@@ -122,12 +121,12 @@ pub fn Supervisor.new(policy: Policy, run: u64) -> Supervisor {
   Supervisor { policy, run }
 }
 
-pub fn Supervisor.report_leak(edit self, zone: Zone, now: MonotonicTime) -> Decision {
+pub fn Supervisor.report_leak(edit self, zone: Zone) -> Decision {
   claim match result {
     :start(order) => not (old @pending).has(zone)
       and serves(order.valve, zone)
       and order.number > old @orders_issued
-      and @has_just_sent(zone, order, 1, now)
+      and @is_sending(zone, order, 1)
     :already_closing => @pending.has(zone) and identical(self, old self)
     :already_handled =>
       @is_stopping and @ended_while_stopping.has(zone) and identical(self, old self)
@@ -147,7 +146,26 @@ pub fn Supervisor.report_leak(edit self, zone: Zone, now: MonotonicTime) -> Deci
     :unlisted => :main
   }
 
-  :start(@issue_order(zone, valve, now))
+  :start(@issue_order(zone, valve))
+}
+
+// Gives a try that has been sent its timeout. Its closure may have been confirmed meanwhile.
+pub fn Supervisor.start_timer(edit self, order: Order, since: MonotonicTime) {
+  claim every zone, was in old @pending {
+    @pending.get(zone)
+      == if was.order == order and was.deadline is none {
+        Closure { ..was, deadline: since + @policy.timeout }
+      } else {
+        was
+      }
+  }
+
+  claim every zone, _ in @pending { (old @pending).has(zone) }
+  claim @is_stopping == old @is_stopping
+
+  zone = @zone_waiting_for(order) else return
+  edit closure = @pending[zone]
+  if closure.deadline is none { closure.deadline = since + @policy.timeout }
 }
 
 // Ends the closure that's waiting for this very order, if there is one, and returns its zone.
@@ -170,19 +188,19 @@ pub fn Supervisor.confirm(edit self, order: Order) -> Zone? {
 // Moves the zone's closure on, if it has one whose valve has run out of time.
 pub fn Supervisor.check_deadline(edit self, zone: Zone, now: MonotonicTime) -> Decision? {
   // Whether a closure moves on depends on its own deadline, and on no other valve.
-  claim (result is not none) == ((old @pending).get(zone) is some(was) and now >= was.deadline)
+  claim (result is not none) == ((old @pending).get(zone) is some(was) and was.is_overdue(now))
   claim if result is none { identical(self, old self) }
   claim @differs_only_at(old self, zone)
 
   claim if result is some(decision) and (old @pending).get(zone) is some(was) {
     match decision {
       :retry(again, count) =>
-        again == was.order and count == was.attempt + 1 and @has_just_sent(zone, again, count, now)
+        again == was.order and count == was.attempt + 1 and @is_sending(zone, again, count)
       :escalate(next) => was.order.valve is :branch(_)
         and was.attempt == @policy.attempts
         and next.valve is :main
         and next.number > old @orders_issued
-        and @has_just_sent(zone, next, 1, now)
+        and @is_sending(zone, next, 1)
       :alarm(unanswered) => unanswered == was.order
         and unanswered.valve is :main
         and was.attempt == @policy.attempts
@@ -198,15 +216,15 @@ pub fn Supervisor.check_deadline(edit self, zone: Zone, now: MonotonicTime) -> D
   claim if result is not none { @is_nearer_to_stopping(old self, zone) }
 
   Closure { order, attempt, deadline } = copy (try @pending.get(zone))
-  if now < deadline { return none }
+  if now < (try deadline) { return none }
 
   if attempt < @policy.attempts {
     // It's the same order again, so a late answer to an earlier try still counts.
-    @pending[zone] = Closure { order, attempt: attempt + 1, deadline: now + @policy.timeout }
+    @pending[zone] = Closure { order, attempt: attempt + 1 }
     return :retry(order, attempt + 1)
   }
 
-  if order.valve is :branch(_) { return :escalate(@issue_order(zone, :main, now)) }
+  if order.valve is :branch(_) { return :escalate(@issue_order(zone, :main)) }
 
   @end_closure(zone)
   :alarm(order)
@@ -231,16 +249,22 @@ pub fn Supervisor.may_exit(self) -> Bool {
 pub fn Supervisor.pending_zones(self) -> List<Zone> { @pending.keys() }
 
 pub fn Supervisor.next_deadline(self) -> MonotonicTime {
-  claim every _, closure in @pending { result <= closure.deadline }
+  claim every _, closure in @pending {
+    if closure.deadline is some(deadline) { result <= deadline }
+  }
+
   claim result == MonotonicTime.distant_future()
     or any _, closure in @pending { result == closure.deadline }
 
   var earliest = MonotonicTime.distant_future()
-  for _, closure in @pending { earliest = min(earliest, closure.deadline) }
+  for _, closure in @pending {
+    if closure.deadline is some(deadline) { earliest = min(earliest, deadline) }
+  }
+
   earliest
 }
 
-fn Supervisor.issue_order(edit self, zone: Zone, valve: Valve, now: MonotonicTime) -> Order {
+fn Supervisor.issue_order(edit self, zone: Zone, valve: Valve) -> Order {
   proved require valve is :main or serves(valve, zone)
   proved require not @ended_while_stopping.has(zone)
   proved require if @pending.get(zone) is some(was) {
@@ -249,7 +273,7 @@ fn Supervisor.issue_order(edit self, zone: Zone, valve: Valve, now: MonotonicTim
 
   @orders_issued += 1
   order = Order { valve, run: @run, number: @orders_issued }
-  @pending[zone] = Closure { order, attempt: 1, deadline: now + @policy.timeout }
+  @pending[zone] = Closure { order, attempt: 1 }
   order
 }
 

@@ -4,6 +4,7 @@
 import net
 import queue
 import sockets { SignalQueue }
+import system
 import tasks
 import ./house { House }
 import ./output { Output }
@@ -18,6 +19,16 @@ const max_datagram_size = 65_535
 const max_datagrams_per_round = 4096
 
 pub type Outcome = no_alarm | alarm_raised
+
+// A try whose sending has ended, and the time from which its timeout counts.
+data Receipt { order: Order, since: MonotonicTime }
+
+// The sending tasks leave these for the loop, which takes them all in each round.
+shared port Receipts = queue.Queue<Receipt> { handle }
+
+fn receipts(take request: queue.Request<Receipt>) -> queue.Response<Receipt> {
+  Receipts.handle(request)
+}
 
 type Watcher {
   house: read House,
@@ -49,16 +60,18 @@ pub fn run(house: House, socket: net.Socket, signals: SignalQueue, policy: Polic
   supervisor = Supervisor(policy, run: u64(Random.below(Int.max_value())))
   var watcher = Watcher { house, supervisor }
   report.started(house.listen_host, house.listen_port.number())
-  queue.Queue<Order>.new(64).feed_workers(
-    max_tasks: tasks.unlimited,
-    start_sending => watcher.run_until_stopped(socket, signals, start_sending),
-    order => {
-      claim send(order: order) called
+  with Receipts = queue.Queue<Receipt>.new(system.no_limit) {
+    queue.Queue<Order>.new(64).feed_workers(
+      max_tasks: tasks.unlimited,
+      start_sending => watcher.run_until_stopped(socket, signals, start_sending),
+      order => {
+        claim send(order: order) called
 
-      send(house, socket, order, policy.timeout)
-    },
-  ) catch _ {
-    panic("a task that sends an order neither panics nor is canceled")
+        send(house, socket, order, policy.timeout)
+      },
+    ) catch _ {
+      panic("a task that sends an order neither panics nor is canceled")
+    }
   }
 
   report.stopped()
@@ -75,10 +88,29 @@ fn send(house: House, socket: net.Socket, order: Order, timeout: Duration) {
       and bytes == order.message()
   }
 
+  // Without its receipt, a try would never time out.
+  claim leave_receipt(order: order) called
+
+  // A valve's time starts only once its order has left.
+  claim before leave_receipt(_, since) {
+    Udp.send returned _ and after Udp.send returned :sent { Clock.monotonic returned since }
+  }
+
   address = house.address_of(order.valve)
+  began = Clock.monotonic()
   outcome =
     tasks.limit_waits(timeout, () => Udp.send(socket, address.host, address.port, order.message()))
-  if outcome is not :sent { report.send_failed(order) }
+  if outcome is :sent { return leave_receipt(order, Clock.monotonic()) }
+
+  // The time that it hung counts, or a dead link would put off the main.
+  report.send_failed(order)
+  leave_receipt(order, began)
+}
+
+fn leave_receipt(order: Order, since: MonotonicTime) {
+  if not queue.try_put(receipts, Receipt { order, since }) {
+    panic("the queue of receipts has no limit, and is never closed")
+  }
 }
 
 fn Watcher.run_until_stopped(
@@ -116,11 +148,7 @@ fn Watcher.run_round(
 ) {
   proved require @unsent.is_empty()
 
-  // Every round checks the deadlines against the clock, once it has read the waiting replies.
-  claim Watcher.check_deadlines called
-  claim before Watcher.check_deadlines(_, now) {
-    last Clock.monotonic returned now and Watcher.handle_waiting_datagrams returned _
-  }
+  claim Watcher.check_deadlines called and Watcher.start_timers called
 
   // The orders that are handed over to be sent are just those that this round decided on.
   claim every order: Order { not was_decided(order) or hand_over(order) called }
@@ -129,11 +157,24 @@ fn Watcher.run_round(
   claim @has_noted_alarms(old self)
 
   @handle_next_event(socket, signals)
+  @catch_up(socket)
+  hand_over_all(replace(edit @unsent, []), start_sending)
+}
+
+fn Watcher.catch_up(edit self, socket: net.Socket) {
+  // It checks the deadlines against the clock, once it has read the waiting replies.
+  claim before Watcher.check_deadlines(_, now) {
+    last Clock.monotonic returned now and Watcher.handle_waiting_datagrams returned _
+  }
+
+  claim @has_queued_decisions(old self)
+  claim @has_noted_alarms(old self)
+
+  @start_timers()
 
   // Replies come before deadlines, so that a valve isn't blamed when this program was slow.
   @handle_waiting_datagrams(socket)
   @check_deadlines(Clock.monotonic())
-  hand_over_all(replace(edit @unsent, []), start_sending)
 }
 
 fn hand_over_all(orders: [Order], start_sending: fn(take Order) -> Bool) {
@@ -159,7 +200,7 @@ spec fn Watcher.has_queued_decisions(self, earlier: Watcher) -> Bool {
   }
 }
 
-// Waits for a datagram or a signal, but not past the next deadline.
+// Waits for a datagram, a signal or a receipt, but not past the next deadline.
 fn Watcher.handle_next_event(edit self, socket: net.Socket, signals: SignalQueue) {
   claim @has_queued_decisions(old self)
   claim @has_noted_alarms(old self)
@@ -175,9 +216,10 @@ fn Watcher.handle_next_event(edit self, socket: net.Socket, signals: SignalQueue
 
   var datagram = List<u8>()
   time_left = @supervisor.next_deadline() - Clock.monotonic()
-  (received, signal) = tasks.race(
+  (received, signal, _) = tasks.race(
     () => Udp.receive(socket, edit datagram, max_datagram_size),
     () => signals.next(wait: time_left),
+    () => queue.wait_for_item(receipts),
   )
 
   match received {
@@ -188,11 +230,23 @@ fn Watcher.handle_next_event(edit self, socket: net.Socket, signals: SignalQueue
       report.socket_failed()
       @outcome = :alarm_raised
       @request_stop()
-      if not @supervisor.may_exit() { _ = tasks.sleep(time_left) }
+      if not @supervisor.may_exit() { @sleep_until_deadline() }
     }
   }
 
   if signal is not none { @request_stop() }
+}
+
+fn Watcher.sleep_until_deadline(edit self) {
+  loop {
+    time_left = @supervisor.next_deadline() - Clock.monotonic()
+    if not tasks.limit_waits(time_left, () => queue.wait_for_item(receipts)) { return }
+    @start_timers()
+  }
+}
+
+fn Watcher.start_timers(edit self) {
+  for receipt in queue.drain(receipts) { @supervisor.start_timer(receipt.order, receipt.since) }
 }
 
 fn Watcher.request_stop(edit self) {
@@ -215,12 +269,10 @@ fn Watcher.handle_waiting_datagrams(edit self, socket: net.Socket) {
 }
 
 fn Watcher.handle_datagram(edit self, datagram: [u8]) {
-  // The supervisor hears of a leak in the sensor's own zone, and at the present time.
+  // The supervisor hears of a leak in the sensor's own zone.
   claim if protocol.parse(datagram) is some(:leak(_)) { Supervisor.report_leak called }
-  claim before Supervisor.report_leak(_, zone, now) {
-    protocol.parse(datagram) is some(:leak(sensor))
-      and zone == (old @house).zone_of(sensor)
-      and last Clock.monotonic returned now
+  claim before Supervisor.report_leak(_, zone) {
+    protocol.parse(datagram) is some(:leak(sensor)) and zone == (old @house).zone_of(sensor)
   }
 
   // It hears of a reply just as the valve wrote it.
@@ -234,7 +286,7 @@ fn Watcher.handle_datagram(edit self, datagram: [u8]) {
   match message {
     :leak(sensor) => {
       zone = @house.zone_of(sensor)
-      decision = @supervisor.report_leak(zone, Clock.monotonic())
+      decision = @supervisor.report_leak(zone)
       if decision is :start(_) { report.leak(zone, sensor) }
       @carry_out(zone, decision)
     }
@@ -248,10 +300,10 @@ fn Watcher.handle_datagram(edit self, datagram: [u8]) {
 fn Watcher.check_deadlines(edit self, now: MonotonicTime) {
   // Every closure whose time has run out moves on, and no other does.
   claim every zone, was in old @supervisor.pending {
-    (@supervisor.pending.get(zone) == was) == (now < was.deadline)
+    (@supervisor.pending.get(zone) != was) == was.is_overdue(now)
   }
 
-  // The next try's time counts from now, however late this one is noticed.
+  // Every zone is judged by the same time.
   claim before Supervisor.check_deadline(_, _, time) { time == now }
 
   claim @has_queued_decisions(old self)
@@ -268,7 +320,7 @@ fn Watcher.check_deadlines(edit self, now: MonotonicTime) {
 
     invariant every at in 0..done {
       before.get(zones[at]) is some(was)
-        and (@supervisor.pending.get(zones[at]) == was) == (now < was.deadline)
+        and (@supervisor.pending.get(zones[at]) != was) == was.is_overdue(now)
     }
 
     if @supervisor.check_deadline(zone, now) is some(decision) { @carry_out(zone, decision) }
