@@ -582,8 +582,9 @@ test "more hanging orders than the queue holds delay no other" with Udp = Stalle
   })
 }
 
-// A machine that takes a while to send each order, and does nothing else while it reads "noise".
-data SlowHost { per_order: Duration = 0s, per_noise: Duration = 0s }
+// A machine that takes a while to send each order, and does nothing else while it reads "noise", or
+// just after it has found the socket empty.
+data SlowHost { per_order: Duration = 0s, per_noise: Duration = 0s, per_empty: Duration = 0s }
 
 SlowHost is Udp {
   forward listen,
@@ -605,6 +606,7 @@ SlowHost is Udp {
   fn receive_now(self, socket: net.Socket, edit into: List<u8>, max_bytes: Int) -> Udp.receive_now {
     received = Udp.receive_now(socket, edit into, max_bytes)
     if into == "noise" { sim.block_core(@per_noise) }
+    if received is :empty { sim.block_core(@per_empty) }
     received
   }
 }
@@ -653,5 +655,24 @@ test "however slow the machine is, a timeout passes between each order and the n
       steps = orders.map(heard => heard.at) + [Clock.monotonic()]
       for at in 1..steps.size { expect steps[at] - steps[at - 1] >= 1s }
     }))
+  }
+}
+
+test "a reply that came in time counts, even if the program was frozen until after the deadline" {
+  with Udp = SlowHost { per_empty: 2s } {
+    in_house(
+      () => with_valves(
+        laundry: Manner { delays: [500ms] },
+        options: "--tries 1 --timeout 1s",
+        process => {
+          tell("leak washer")
+          wait(2100ms)
+          tell("leak washer")
+          wait(20s)
+          expect Valves.heard_by(:main).is_empty()
+          expect process.stdout().contains("CLOSED the laundry valve")
+        },
+      )
+    )
   }
 }
