@@ -162,9 +162,10 @@ fn Watcher.run_round(
 }
 
 fn Watcher.catch_up(edit self, socket: net.Socket) {
-  // It checks the deadlines against the clock, once it has read the waiting replies.
+  // A valve is judged only up to a time whose replies have been read.
   claim before Watcher.check_deadlines(_, now) {
-    last Clock.monotonic returned now and Watcher.handle_waiting_datagrams returned _
+    last Clock.monotonic returned now
+      and after Clock.monotonic returned _ { Watcher.handle_waiting_datagrams returned _ }
   }
 
   claim @has_queued_decisions(old self)
