@@ -69,6 +69,7 @@ The event loop (src/watch.stet), which waits for an event and then does what's d
   and a reply as it was parsed.
 - Every round moves on each closure whose time has run out, and times out no other. The limit that
   it sets on its wait is the time to the earliest deadline.
+- Deadlines are checked against a time from before the socket was last read.
 - Each order that's decided is handed over to be sent in that same round, and no other order is.
 - The task that gets an order tries to send its message once, to that valve's address. It then
   leaves the loop a receipt. If the order left, the receipt's time was read after that.

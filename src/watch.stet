@@ -174,8 +174,9 @@ fn Watcher.catch_up(edit self, socket: net.Socket) {
   @start_timers()
 
   // Replies come before deadlines, so that a valve isn't blamed when this program was slow.
+  now = Clock.monotonic()
   @handle_waiting_datagrams(socket)
-  @check_deadlines(Clock.monotonic())
+  @check_deadlines(now)
 }
 
 fn hand_over_all(orders: [Order], start_sending: fn(take Order) -> Bool) {
