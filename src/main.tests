@@ -676,3 +676,18 @@ test "a reply that came in time counts, even if the program was frozen until aft
     )
   }
 }
+
+test "another sensor's leak during a stop gets an attempt of its own" {
+  (first, second, zone) = each(("washer", "tub", "laundry"), ("attic", "cellar", "unlisted sensor"))
+  in_house(() => with_valves(main: silent, laundry: silent, kitchen: silent, process => {
+    tell("leak {first}")
+    process.signal(:term)
+    wait(2s)
+    tell("leak sink")
+    wait(5s)
+    tell("leak {second}")
+    expect process.wait_for_exit(1m) == 1
+    expect process.stdout().contains("{zone}: LEAK at {second}")
+    expect process.stdout().count("{zone}: ALARM") == 2
+  }))
+}
