@@ -691,3 +691,40 @@ test "another sensor's leak during a stop gets an attempt of its own" {
     expect process.stdout().count("{zone}: ALARM") == 2
   }))
 }
+
+table Sensor | zone: Text {
+  washer     | "laundry"
+  tub        | "laundry"
+  sink       | "kitchen"
+  attic      | "unlisted sensor"
+  cellar     | "unlisted sensor"
+}
+
+fn closures_ended(process: HostProcess, zone: Str) -> Int {
+  process.stdout().count("{zone}: CLOSED") + process.stdout().count("{zone}: ALARM")
+}
+
+test "every sensor that gets wet before the exit is followed by a closed valve or an alarm" (
+  main_valve: Quirk,
+  laundry: Quirk,
+  kitchen: Quirk,
+  wet_from: [Tenths; 5],  // by sensor
+  stop_after: Tenths,
+) {
+  in_house(() => with_valves(main_valve.manner(), laundry.manner(), kitchen.manner(), process => {
+    var ended_before = Map<Sensor, Int>()
+    for tenth in 0..=70 {
+      if process.exit_code() is not none { break }
+      for sensor in Sensor.all.filter(sensor => wet_from[Int(sensor)] == tenth) {
+        ended_before[sensor] = closures_ended(process, sensor.zone)
+        tell("leak {sensor.name}")
+      }
+
+      if tenth == stop_after { process.signal(:term) }
+      wait(101ms)  // No leak comes at the very moment of the exit.
+    }
+
+    expect process.wait_for_exit(7s) is not none
+    for sensor, count in ended_before { expect closures_ended(process, sensor.zone) > count }
+  }))
+}
