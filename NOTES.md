@@ -5,8 +5,9 @@
   on, and no branch is known, so the main is ordered closed. A misspelled sensor then costs the
   house its water, and not its floor.
 - **May a sensor that stays wet hold off a stop forever?** We say no. A leak that's reported during a
-  stop is still seen through, but once a branch's closure has ended during that stop, further reports
-  from that branch count as the same leak and start nothing.
+  stop is still seen through, but further reports from that sensor count as the same leak and start
+  nothing. Each sensor that newly gets wet can add one closure's time to the stop. The alternative is
+  to keep trying for as long as any sensor is wet.
 - **Does a branch's confirmation call off an escalation that has begun?** We say no. That reply
   doesn't answer the main's order, and the main may be closing already.
 

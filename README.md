@@ -52,7 +52,8 @@ The file (src/house.stet). If it's accepted:
 
 The decisions (src/supervisor.stet):
 - A branch's leak starts an order for that branch's valve, unless its closure is already pending or
-  has ended during the current stop. An unlisted sensor's leak does the same for the main.
+  that same sensor has already reported during the current stop. An unlisted sensor's leak does the
+  same for the main.
 - A closure ends only by a confirmation or an alarm, and within a bounded number of timeouts.
 - A branch's closure turns to the main only when its valve has had every try, each with its full
   timeout. It ends in an alarm only when the main has had the same. The tries and the timeout are
@@ -61,8 +62,7 @@ The decisions (src/supervisor.stet):
 - A reply ends the one closure that's waiting for that very order. Any other reply changes nothing,
   including one with another run's number, and no order's number is used twice in a run.
 - A leak, reply or timeout for one closure leaves every other closure as it was.
-- During a stop, a closure that ends is its branch's last. Each branch, and the unlisted sensors
-  together, can act on at most 2 × tries + 1 more leaks, timeouts and replies.
+- During a stop, each sensor starts at most one more closure.
 
 The event loop (src/watch.stet), which waits for an event and then does what's due, in rounds:
 - Each datagram that's received is parsed. A leak goes to the supervisor under its sensor's branch,

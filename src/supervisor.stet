@@ -25,7 +25,7 @@ pub type Decision =
   | escalate(Order)  // The branch valve stayed silent, and this is the main's order.
   | alarm(Order)     // The main stayed silent.
   | already_closing
-  | already_handled  // The zone's closure has ended since the stop was requested.
+  | already_handled  // An earlier report from this sensor has been seen through during the stop.
 
 // The order that the caller has to send.
 pub fn Decision.order_to_send(self) -> Order? {
@@ -43,8 +43,8 @@ pub type Supervisor {
   orders_issued: u64 = 0,
   pub readonly pending: Map<Zone, Closure> = Map(),
   pub readonly is_stopping: Bool = false,
-  // These zones start no more closures, or wet sensors could take turns to hold off a stop forever.
-  ended_while_stopping: Set<Zone> = Set(),
+  // These sensors start no more closures, or they could take turns to hold off a stop forever.
+  heard_while_stopping: Set<Text> = Set(),
 }
   // A leak never closes another branch's valve.
   claim every zone, closure in @pending {
@@ -60,19 +60,10 @@ pub type Supervisor {
   claim every _, closure in @pending { closure.order.run == @run }
   // The tries and the timeout are the ones that it was given, to the end.
   claim every method { @policy == old @policy and @run == old @run }
-  // A zone counts as handled only during a stop, and only once a closure of its own has ended.
-  claim @is_stopping or @ended_while_stopping.is_empty()
+  // A sensor counts as handled only during a stop, and then to its end.
+  claim @is_stopping or @heard_while_stopping.is_empty()
   claim every method {
-    every zone in @ended_while_stopping {
-      (old @ended_while_stopping).has(zone) or ((old @pending).has(zone) and not @pending.has(zone))
-    }
-  }
-  // During a stop, a closure that ends is its zone's last, so the stop never gets further away.
-  claim every zone in @ended_while_stopping { not @pending.has(zone) }
-  claim every method {
-    every zone: Zone {
-      if old @is_stopping { 0 <= @steps_to_stop(zone) <= (old self).steps_to_stop(zone) }
-    }
+    every sensor in old @heard_while_stopping { @heard_while_stopping.has(sensor) }
   }
   // No order's number is used again, and a request to stop is never forgotten.
   claim every method {
@@ -104,14 +95,9 @@ spec fn Supervisor.deadlines_left(self, zone: Zone) -> Int {
   valves_left * @policy.attempts - closure.attempt + 1
 }
 
-// How many more leaks, deadlines and replies the zone can act on during a stop.
-spec fn Supervisor.steps_to_stop(self, zone: Zone) -> Int {
-  if @pending.has(zone) { return @deadlines_left(zone) }
-  if @ended_while_stopping.has(zone) { 0 } else { 2 * @policy.attempts + 1 }
-}
-
-spec fn Supervisor.is_nearer_to_stopping(self, earlier: Supervisor, zone: Zone) -> Bool {
-  not @is_stopping or @steps_to_stop(zone) < earlier.steps_to_stop(zone)
+spec fn Supervisor.keeps_stop(self, earlier: Supervisor) -> Bool {
+  @is_stopping == earlier.is_stopping
+    and identical(@heard_while_stopping, earlier.heard_while_stopping)
 }
 
 pub fn Supervisor.new(policy: Policy, run: u64) -> Supervisor {
@@ -121,25 +107,34 @@ pub fn Supervisor.new(policy: Policy, run: u64) -> Supervisor {
   Supervisor { policy, run }
 }
 
-pub fn Supervisor.report_leak(edit self, zone: Zone) -> Decision {
+pub fn Supervisor.report_leak(edit self, zone: Zone, sensor: Str) -> Decision {
   claim match result {
     :start(order) => not (old @pending).has(zone)
+      and not (old @heard_while_stopping).has(sensor)
       and serves(order.valve, zone)
       and order.number > old @orders_issued
       and @is_sending(zone, order, 1)
-    :already_closing => @pending.has(zone) and identical(self, old self)
+    :already_closing => @pending.has(zone) and identical(@pending, old @pending)
     :already_handled =>
-      @is_stopping and @ended_while_stopping.has(zone) and identical(self, old self)
+      (old @heard_while_stopping).has(sensor) and identical(@pending, old @pending)
     else => false
   }
 
   claim @differs_only_at(old self, zone)
   claim @is_stopping == old @is_stopping
-  claim if result is :start(_) { @is_nearer_to_stopping(old self, zone) }
+
+  // One sensor's report never makes another count as handled.
+  claim every other: Text {
+    @heard_while_stopping.has(other)
+      == ((old @heard_while_stopping).has(other) or (@is_stopping and other == sensor))
+  }
+
+  is_repeat = @heard_while_stopping.has(sensor)
+  if @is_stopping { @heard_while_stopping.add(sensor) }
 
   // A wet sensor repeats itself. If that restarted the closure, it would never reach the main.
   if @pending.has(zone) { return :already_closing }
-  if @ended_while_stopping.has(zone) { return :already_handled }
+  if is_repeat { return :already_handled }
 
   valve: Valve = match zone {
     :branch(name) => :branch(name)
@@ -161,7 +156,7 @@ pub fn Supervisor.start_timer(edit self, order: Order, since: MonotonicTime) {
   }
 
   claim every zone, _ in @pending { (old @pending).has(zone) }
-  claim @is_stopping == old @is_stopping
+  claim @keeps_stop(old self)
 
   zone = @zone_waiting_for(order) else return
   edit closure = @pending[zone]
@@ -177,11 +172,10 @@ pub fn Supervisor.confirm(edit self, order: Order) -> Zone? {
     none => identical(self, old self)
   }
 
-  claim @is_stopping == old @is_stopping
-  claim if result is some(zone) { @is_nearer_to_stopping(old self, zone) }
+  claim @keeps_stop(old self)
 
   zone = try @zone_waiting_for(order)
-  @end_closure(zone)
+  @pending.swap_remove(zone)
   zone
 }
 
@@ -212,8 +206,7 @@ pub fn Supervisor.check_deadline(edit self, zone: Zone, now: MonotonicTime) -> D
   // A closure that nobody confirms neither vanishes without an alarm nor goes on forever.
   claim if (old @pending).has(zone) { @pending.has(zone) or result is some(:alarm(_)) }
   claim if result is not none { 0 <= @deadlines_left(zone) < (old self).deadlines_left(zone) }
-  claim @is_stopping == old @is_stopping
-  claim if result is not none { @is_nearer_to_stopping(old self, zone) }
+  claim @keeps_stop(old self)
 
   Closure { order, attempt, deadline } = copy (try @pending.get(zone))
   if now < (try deadline) { return none }
@@ -226,12 +219,13 @@ pub fn Supervisor.check_deadline(edit self, zone: Zone, now: MonotonicTime) -> D
 
   if order.valve is :branch(_) { return :escalate(@issue_order(zone, :main)) }
 
-  @end_closure(zone)
+  @pending.swap_remove(zone)
   :alarm(order)
 }
 
 pub fn Supervisor.request_stop(edit self) {
   claim @is_stopping and identical(@pending, old @pending)
+  claim identical(@heard_while_stopping, old @heard_while_stopping)
 
   @is_stopping = true
 }
@@ -266,7 +260,6 @@ pub fn Supervisor.next_deadline(self) -> MonotonicTime {
 
 fn Supervisor.issue_order(edit self, zone: Zone, valve: Valve) -> Order {
   proved require valve is :main or serves(valve, zone)
-  proved require not @ended_while_stopping.has(zone)
   proved require if @pending.get(zone) is some(was) {
     was.order.valve is :branch(_) and valve is :main
   }
@@ -275,13 +268,6 @@ fn Supervisor.issue_order(edit self, zone: Zone, valve: Valve) -> Order {
   order = Order { valve, run: @run, number: @orders_issued }
   @pending[zone] = Closure { order, attempt: 1 }
   order
-}
-
-fn Supervisor.end_closure(edit self, zone: Zone) {
-  proved require @pending.has(zone)
-
-  @pending.swap_remove(zone)
-  if @is_stopping { @ended_while_stopping.add(zone) }
 }
 
 fn Supervisor.zone_waiting_for(self, order: Order) -> Zone? {

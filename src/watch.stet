@@ -273,8 +273,10 @@ fn Watcher.handle_waiting_datagrams(edit self, socket: net.Socket) {
 fn Watcher.handle_datagram(edit self, datagram: [u8]) {
   // The supervisor hears of a leak in the sensor's own zone.
   claim if protocol.parse(datagram) is some(:leak(_)) { Supervisor.report_leak called }
-  claim before Supervisor.report_leak(_, zone) {
-    protocol.parse(datagram) is some(:leak(sensor)) and zone == (old @house).zone_of(sensor)
+  claim before Supervisor.report_leak(_, zone, name) {
+    protocol.parse(datagram) is some(:leak(sensor))
+      and name == sensor
+      and zone == (old @house).zone_of(sensor)
   }
 
   // It hears of a reply just as the valve wrote it.
@@ -288,7 +290,7 @@ fn Watcher.handle_datagram(edit self, datagram: [u8]) {
   match message {
     :leak(sensor) => {
       zone = @house.zone_of(sensor)
-      decision = @supervisor.report_leak(zone)
+      decision = @supervisor.report_leak(zone, sensor)
       if decision is :start(_) { report.leak(zone, sensor) }
       @carry_out(zone, decision)
     }
