@@ -728,3 +728,12 @@ test "every sensor that gets wet before the exit is followed by a closed valve o
     for sensor, count in ended_before { expect closures_ended(process, sensor.zone) > count }
   }))
 }
+
+test "an alarm is seen even though the output's reader has gone" {
+  in_house(() => with_valves(main: silent, laundry: silent, process => {
+    process.close_output()
+    tell("leak washer")
+    wait(6001ms)
+    expect process.stderr().count("laundry: ALARM") == 1
+  }))
+}
