@@ -4,9 +4,12 @@
 import contextlib
 import json
 import os
+import pty
+import select
 import signal
 import socket
 import subprocess
+import termios
 import threading
 import time
 
@@ -41,9 +44,8 @@ def confirm_next(valve):
     return name
 
 
-@contextlib.contextmanager
-def house(branch_count, timeout):
-    """Starts the program. Sensor sN belongs to valve vN, and one socket plays all the branches."""
+def write_house(branch_count):
+    """Sensor sN belongs to valve vN, and one socket plays all the branches."""
     main, branches = device(), device()
     with open("house.json", "w") as file:
         json.dump({
@@ -54,14 +56,25 @@ def house(branch_count, timeout):
                 for n in range(branch_count)
             ],
         }, file)
+    return main, branches
 
+
+@contextlib.contextmanager
+def program(timeout, stdout, stderr):
     command = [os.environ["PROGRAM"], "house.json", "--timeout", timeout]
-    with subprocess.Popen(command, stdout=subprocess.PIPE, text=True) as process:
+    with subprocess.Popen(command, stdout=stdout, stderr=stderr, text=True) as process:
         try:
-            assert "watching for leaks" in process.stdout.readline()
-            yield process, main, branches
+            yield process
         finally:
             process.kill()
+
+
+@contextlib.contextmanager
+def house(branch_count, timeout):
+    main, branches = write_house(branch_count)
+    with program(timeout, subprocess.PIPE, None) as process:
+        assert "watching for leaks" in process.stdout.readline()
+        yield process, main, branches
 
 
 def a_stop_waits_for_the_main():
@@ -140,6 +153,37 @@ def a_closed_pipe_does_not_end_it():
         assert process.wait(PATIENCE) == 3
 
 
+def broken_stream(fault):
+    """Returns a descriptor that takes no output."""
+    if fault == "full disk":
+        return os.open("/dev/full", os.O_WRONLY)
+    reader, writer = pty.openpty() if fault == "paused terminal" else os.pipe()
+    if fault == "paused terminal":
+        termios.tcflow(writer, termios.TCOOFF)
+    elif fault == "closed pipe":
+        os.close(reader)
+    else:
+        while select.select([], [writer], [], 0)[1]:
+            os.write(writer, bytes(select.PIPE_BUF))
+    return writer
+
+
+def alarms_get_out_while_either_stream_works():
+    for fault in ("full disk", "closed pipe", "full pipe", "paused terminal"):
+        for broken, working in (("stdout", "stderr"), ("stderr", "stdout")):
+            _, branches = write_house(2)
+            streams = {broken: broken_stream(fault), working: subprocess.PIPE}
+            with program("10ms", **streams) as process:
+                stream = getattr(process, working).fileno()
+                seen, give_up = b"", time.monotonic() + PATIENCE
+                for n in range(2):  # The second shows that the first held nothing up.
+                    while b"v%d: ALARM" % n not in seen:
+                        assert time.monotonic() < give_up, f"no alarm with a {fault} as {broken}"
+                        tell(branches, f"leak s{n}")
+                        if select.select([stream], [], [], 0.1)[0]:
+                            seen += os.read(stream, 65536)
+
+
 def a_thousand_closures_can_be_pending():
     with house(1000, "60s") as (process, _, branches):
         orders = []
@@ -158,6 +202,7 @@ def a_thousand_closures_can_be_pending():
 a_stop_waits_for_the_main()
 a_leak_that_arrives_with_the_stop_is_not_lost()
 a_closed_pipe_does_not_end_it()
+alarms_get_out_while_either_stream_works()
 a_thousand_closures_can_be_pending()
 a_flood_and_unread_output_hold_nothing_up()
 an_alarm_waits_for_a_slow_reader()
