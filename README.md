@@ -18,9 +18,12 @@ alarm 15 s later. To see that happen, report a leak from another bash shell:
 valve is, and each branch's valve and sensors. Addresses are an IPv4 address and a port. Names are 1
 to 64 ASCII letters, digits, dots, dashes or underscores, and case matters.
 
-Each event is a line on standard output. Ctrl-C, SIGTERM or SIGHUP asks the command to stop, and it
-first sees every pending closure through, along with leaks that begin meanwhile. A second signal
-doesn't hurry it. With the defaults, a closure takes up to 30 s, so have a service manager wait.
+Each event is a line on standard output. Alarms go to standard error too, in case the first is stuck
+or broken, so a terminal shows them twice.
+
+Ctrl-C, SIGTERM or SIGHUP asks the command to stop, and it first sees every pending closure through,
+along with leaks that begin meanwhile. A second signal doesn't hurry it. With the defaults, a closure
+takes up to about 30 s, so have a service manager wait.
 
 | Exit code | Meaning |
 |-|-|
@@ -73,8 +76,9 @@ The event loop (src/watch.stet), which waits for an event and then does what's d
 - Each order that's decided is handed over to be sent in that same round, and no other order is.
 - The task that gets an order tries to send its message once, to that valve's address. It then
   leaves the loop a receipt. If the order left, the receipt's time was read after that.
-- A round that raises an alarm adds an alarm line to the waiting output, which keeps it however full
-  it is. The exit code is 1 just when the main stayed silent or the socket failed.
+- A round that raises an alarm adds an alarm line to the waiting output, which keeps it for both
+  streams however full it is. The exit code is 1 just when the main stayed silent or a wait on the
+  socket failed.
 - A signal that the loop receives begins a stop, and nothing else does but a failed socket. The loop
   returns only once it's stopping and no closure is pending, and starts no round after that.
 
@@ -88,7 +92,7 @@ These are only tested:
   and that a send which hangs delays no other.
 - Real time: that orders leave promptly, that waiting replies are all read before a deadline is
   checked, and how many seconds a stop takes.
-- Writing the waiting lines to standard output, catching signals, and exit codes 0, 2 and 3.
+- Writing the waiting lines to the two streams, catching signals, and exit codes 0, 2 and 3.
 - That each run draws a different number. It's random, so a repeat is unlikely but possible.
 
 Two things are checked at run time, by a panic: that an order's valve is in the file, and that the

@@ -1,6 +1,7 @@
 // These run the real main against played devices. Unless a test passes its own options, each valve
 // gets three tries of one second.
 
+import exec
 import net
 import sim
 import tasks
@@ -730,10 +731,20 @@ test "every sensor that gets wet before the exit is followed by a closed valve o
 }
 
 test "an alarm is seen even though the output's reader has gone" {
-  in_house(() => with_valves(main: silent, laundry: silent, process => {
-    process.close_output()
-    tell("leak washer")
-    wait(6001ms)
-    expect process.stderr().count("laundry: ALARM") == 1
-  }))
+  in_house(() => {
+    // A simulated process can't open its standard error as a connection, so this one stands in.
+    listener = net.listen("127.0.0.1", 7500)
+    :ok(stderr) = Net.connect("127.0.0.1", 7500) else panic("the test is listening")
+    :ok(reader) = Net.accept(listener) else panic("the test has connected")
+    Exec.standard_stream.answer_next(:ok(stderr.id()))
+
+    with_valves(main: silent, laundry: silent, process => {
+      process.close_output()
+      tell("leak washer")
+      wait(6001ms)
+      var written = List<u8>()
+      _ = tasks.limit_waits(1ms, () => Net.read(reader, edit written, 1000))
+      expect written.utf8_lossy().count("laundry: ALARM") == 1
+    })
+  })
 }

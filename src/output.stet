@@ -1,7 +1,9 @@
-// Prints from a task of its own, so that a paused terminal, a full pipe or a reader that has gone
-// away never keeps a valve open.
+// Prints from tasks of its own, so that a paused terminal, a full pipe or a reader that has gone
+// away never keeps a valve open. Alarms go to standard error too, in case that has happened.
 
+import exec
 import io
+import net
 import tasks
 
 // Past this many waiting lines, only alarms are kept. Anyone can send a flood of messages.
@@ -14,15 +16,31 @@ const changed = tasks.Notify.new()
 
 pub type Urgency = routine | alarm
 
-pub shared port Output = Backlog { add, take_text, close, is_empty, is_closed }
+pub shared port Output = Backlog {
+  add,
+  take_text,
+  take_alarms,
+  close,
+  is_empty,
+  has_alarms,
+  is_closed,
+}
 
-pub type Backlog { lines: List<Text> = [], dropped: Int = 0, has_ended: Bool = false }
+pub type Backlog {
+  lines: List<Text> = [],   // for standard output
+  alarms: List<Text> = [],  // for standard error
+  dropped: Int = 0,
+  has_ended: Bool = false,
+}
 
 pub fn Backlog.add(edit self, line: Str, urgency: Urgency) {
   // No waiting line is lost, and an alarm joins them however many there are.
   claim (old @lines).is_prefix_of(@lines)
   claim if urgency is :alarm { @lines == old @lines + ["{line}\n"] }
+  claim (old @alarms).is_prefix_of(@alarms)
+  claim if urgency is :alarm { @alarms == old @alarms + ["{line}\n"] }
 
+  if urgency is :alarm { @alarms.push("{line}\n") }
   if urgency is :alarm or @lines.size < max_waiting_lines {
     @lines.push("{line}\n")
   } else {
@@ -43,6 +61,8 @@ fn Backlog.take_text(edit self) -> Text {
   text
 }
 
+fn Backlog.take_alarms(edit self) -> Text { replace(edit @alarms, []).join("") }
+
 fn Backlog.close(edit self) {
   @has_ended = true
   changed.wake_all()
@@ -50,11 +70,14 @@ fn Backlog.close(edit self) {
 
 fn Backlog.is_empty(self) -> Bool { @lines.is_empty() }
 
+fn Backlog.has_alarms(self) -> Bool { not @alarms.is_empty() }
+
 fn Backlog.is_closed(self) -> Bool { @has_ended }
 
 default Output = Backlog {}
 
-// Prints what's added to Output while `work` runs. Also returns whether every write succeeded.
+// Prints what's added to Output while `work` runs. Also returns whether every write to standard
+// output succeeded.
 pub fn print_during<R: Owned>(work: fn() -> R) -> (R, Bool) {
   tasks.all(
     () => {
@@ -62,10 +85,13 @@ pub fn print_during<R: Owned>(work: fn() -> R) -> (R, Bool) {
       Output.close()
       outcome
     },
-    () => tasks.cancel_when(print_until_closed, () => {
-      _ = changed.wait_until(() => Output.is_closed())
-      _ = tasks.sleep(exit_grace)
-    }),
+    () => tasks.cancel_when(
+      () => tasks.all(print_until_closed, copy_alarms_until_closed).0,
+      () => {
+        _ = changed.wait_until(() => Output.is_closed())
+        _ = tasks.sleep(exit_grace)
+      },
+    ),
   )
 }
 
@@ -78,4 +104,14 @@ fn print_until_closed() -> Bool {
   }
 
   false
+}
+
+// An ordinary write to standard error would block the whole program while nobody reads it. A
+// failure is ignored, since standard output and the exit code carry the same alarms.
+fn copy_alarms_until_closed() {
+  :ok(stream) = Exec.standard_stream(:error) else return
+  while changed.wait_until(() => Output.is_closed() or Output.has_alarms()) {
+    if not Output.has_alarms() { return }
+    _ = Net.write(stream, Output.take_alarms())
+  }
 }
