@@ -68,6 +68,7 @@ The decisions (src/supervisor.stet):
 - During a stop, each sensor starts at most one more closure.
 
 The event loop (src/watch.stet), which waits for an event and then does what's due, in rounds:
+- It runs whenever the socket could be opened.
 - Each datagram that's received is parsed. A leak goes to the supervisor under its sensor's branch,
   and a reply as it was parsed.
 - Every round moves on each closure whose time has run out, and times out no other. The limit that
@@ -84,8 +85,8 @@ The event loop (src/watch.stet), which waits for an event and then does what's d
 
 ### Where the proofs stop
 
-They're about calls that return, and take Stet's library and the clock on trust.
-These are only tested:
+They're about calls that return, and take Stet's library and the clock on trust. These are only
+tested:
 - Reading the JSON, the options and their defaults, and which files are accepted.
 - Parsing a message, and the wording of an order and of each printed line.
 - The queues between the loop and the sending tasks, and so that each receipt starts its try's timer,
@@ -102,5 +103,5 @@ queues take all that they're given.
 
 They run the whole command on a simulated network, with generated houses, with valves that answer
 late, twice or never, and on a slow machine, and with sends, sockets and output that fail.
-test/real_devices.py runs the built program with real sockets and signals, under a flood, with its output slow, stuck or closed,
-and with a thousand closures pending.
+test/real_devices.py runs the built program with real sockets and signals, under a flood, with its
+output slow, with either stream stuck, closed or full, and with a thousand closures pending.

@@ -31,6 +31,10 @@ fn main() -> u8 {
   claim (result == 1) == (watch.run returned :alarm_raised)
   claim never uses supervisor.Supervisor.check_deadline except [watch.run]
 
+  // It can't just return. Once it has its socket, it does keep watch.
+  claim cli.read<Options> called
+  claim after net.listen_udp returned _ { watch.run returned _ }
+
   options = cli.read<Options>("leakguard") catch e { return cli.report(e) }
   house = load_house() catch e { return io.report(2, "leakguard: {e}") }
   socket = net.listen_udp(house.listen_host, house.listen_port) catch e {

@@ -51,6 +51,7 @@ spec fn Watcher.has_noted_alarms(self, earlier: Watcher) -> Bool {
 // Runs until a signal has asked it to stop and every closure has ended. A signal is just another
 // event, and cancels nothing.
 pub fn run(house: House, socket: net.Socket, signals: SignalQueue, policy: Policy) -> Outcome {
+  claim Watcher.run_until_stopped returned _
   claim (result is :alarm_raised) == has_raised_alarm()
   claim never uses Udp.send except [send]
   claim never uses Supervisor.report_leak except [Watcher.handle_datagram]
