@@ -10,6 +10,15 @@
   to keep trying for as long as any sensor is wet.
 - **Does a branch's confirmation call off an escalation that has begun?** We say no. That reply
   doesn't answer the main's order, and the main may be closing already.
+- **Should a leak report with a malformed name close the main?** `leak washing machine` is only logged
+  as unreadable, though a well-formed name that isn't in the file does close the main.
+- **Should a file be refused if an address can't work?** A valve at the `listen` address, and broadcast
+  or multicast addresses, are accepted. Such a valve counts as silent, and such a `listen` may hear
+  no sensor at all.
+- **Should `--timeout` have a minimum?** It has none, so `1us` reaches the main before a valve could
+  answer.
+- **Must it stand up to a hostile network?** We say no. Each stray message prints a line, so a flood
+  can fill a log's disk. It can also crowd out real messages, and delay each order by about a second.
 
 ## Rules that must always hold
 1. When a sensor reports water, the valve of its own branch is ordered closed.
