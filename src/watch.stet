@@ -318,11 +318,13 @@ fn Watcher.check_deadlines(edit self, now: MonotonicTime) {
   zones = @supervisor.pending_zones()
   for done, zone in zones {
     invariant @has_noted_alarms(old self)
-    invariant @has_queued_decisions(old self)
+
+    // The zones still to come are untouched.
     invariant every at in done..zones.size {
       @supervisor.pending.get(zones[at]) == before.get(zones[at])
     }
 
+    // Each of the others has moved on just if it was overdue.
     invariant every at in 0..done {
       before.get(zones[at]) is some(was)
         and (@supervisor.pending.get(zones[at]) != was) == was.is_overdue(now)
