@@ -61,7 +61,8 @@ The decisions (src/supervisor.stet):
 - A branch's closure turns to the main only when its valve has had every try, each with its full
   timeout. It ends in an alarm only when the main has had the same. The tries and the timeout are
   the ones that were read from the command line.
-- A try has no deadline until the supervisor is told that it was sent.
+- A try has no deadline until the supervisor is told that its sending has ended. One that couldn't
+  be sent still counts.
 - A reply ends the one closure that's waiting for that very order. Any other reply changes nothing,
   including one with another run's number, and no order's number is used twice in a run.
 - A leak, reply or timeout for one closure leaves every other closure as it was.
@@ -102,6 +103,6 @@ queues take all that they're given.
 ### The tests
 
 They run the whole command on a simulated network, with generated houses, with valves that answer
-late, twice or never, and on a slow machine, and with sends, sockets and output that fail.
+late, twice or never, on a slow machine, and with sends, sockets and output that fail.
 test/real_devices.py runs the built program with real sockets and signals, under a flood, with its
 output slow, with either stream stuck, closed or full, and with a thousand closures pending.
