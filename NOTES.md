@@ -1,24 +1,8 @@
 # Notes
 
 ## Open questions
-- **What if a sensor that isn't in the file reports water?** The spec says that every leak is acted
-  on, and no branch is known, so the main is ordered closed. A misspelled sensor then costs the
-  house its water, and not its floor.
-- **May a sensor that stays wet hold off a stop forever?** We say no. A leak that's reported during a
-  stop is still seen through, but further reports from that sensor count as the same leak and start
-  nothing. Each sensor that newly gets wet can add one closure's time to the stop. The alternative is
-  to keep trying for as long as any sensor is wet.
-- **Does a branch's confirmation call off an escalation that has begun?** We say no. That reply
-  doesn't answer the main's order, and the main may be closing already.
 - **Should a leak report with a malformed name close the main?** `leak washing machine` is only logged
   as unreadable, though a well-formed name that isn't in the file does close the main.
-- **Should a file be refused if an address can't work?** A valve at the `listen` address, and broadcast
-  or multicast addresses, are accepted. Such a valve counts as silent, and such a `listen` may hear
-  no sensor at all.
-- **Should `--timeout` have a minimum?** It has none, so `1us` reaches the main before a valve could
-  answer.
-- **Must it stand up to a hostile network?** We say no. Each stray message prints a line, so a flood
-  can fill a log's disk. It can also crowd out real messages, and delay each order by about a second.
 
 ## Rules that must always hold
 1. When a sensor reports water, the valve of its own branch is ordered closed.
@@ -26,6 +10,7 @@
    closed.
 3. If the main stays silent too, I get a clear alarm.
 4. The whole house doesn't lose its water until the branch valve has had all its tries and its time.
+   The only exception is an unlisted sensor's leak, which goes straight to the main.
 5. One stalled valve never delays another.
 6. A reply counts only for the order that it answers.
 7. Asking the command to stop abandons no closure, and it does stop once they have ended.
@@ -34,13 +19,21 @@
 - Reports from a branch whose closure is pending join it, print nothing and leave its timers alone.
 - Outside a stop, a report that comes after a closure has ended starts a new one, since someone may
   have reopened the valve. So a wet sensor with dead valves repeats the alarm.
+- During a stop, each sensor starts at most one more closure, so each one that newly gets wet can add
+  one closure's time to the stop.
 - A late answer to an earlier try counts, as long as that order is still pending.
+- A branch's late confirmation doesn't call off the main.
 - Two leaks that both reach the main each give it their own order, and each needs its own reply.
 - A file is refused if it lists a sensor or a valve twice, names a branch `main`, has an unknown key,
   or listens on a loopback address while a valve is elsewhere.
+- A file is refused if a valve is at the `listen` address and port or at 0.0.0.0, or if a valve or
+  `listen` is at 255.255.255.255 or a multicast address. The error quotes that address and port and
+  says what's wrong, even if the loopback rule would refuse it too.
+- A timeout below 100ms is refused.
 - A valve's timeout counts from when its order has left.
 - An order that can't be sent within the timeout is reported, and uses up a try.
 - If the socket fails, that's an alarm, and the command stops as if it had been asked to.
 - Output that isn't read never holds up a valve. Past 10,000 waiting lines, alarms are kept and the
   rest are only counted. At the end, the last lines get 5 s to be read.
+- It needn't stand up to a hostile network.
 - Nothing is saved. After a kill or a power cut, a wet sensor's next report starts the closure again.
