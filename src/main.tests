@@ -212,6 +212,64 @@ test "a sensor that isn't in the file closes the main" {
   }))
 }
 
+test "a garbled report closes the main, and shows what followed its first word" {
+  reports: List<(List<u8>, Text)> = [
+    (concat(["leak washing machine\n"]), "washing machine"),
+    (concat(["leak washer", [0x00]]), "washer?"),
+    (concat(["leak küche"]), "k??che"),
+    (concat(["leak k", [0xfc], "che"]), "k?che"),
+    (concat(["leak washer\nleak tub\n"]), "washer?leak tub"),
+    (concat(["leak"]), "?"),
+    (concat(["leak ", "a".repeat(65)]), "a".repeat(64)),
+  ]
+  in_house(() => with_valves(options: "--timeout 100ms --tries 2", process => {
+    for earlier, (datagram, shown) in reports {
+      tell(datagram)
+      wait(1s)
+      expect Valves.heard_by(:main).size == earlier + 1
+      expect events(process)[3 * earlier..] == [
+        "unlisted sensor: LEAK at {shown}",
+        "unlisted sensor: closing the main valve (order {earlier + 1})",
+        "unlisted sensor: CLOSED the main valve (order {earlier + 1})",
+      ]
+    }
+
+    expect Valves.heard_by(:laundry).is_empty() and Valves.heard_by(:kitchen).is_empty()
+    process.signal(:term)
+    expect process.wait_for_exit(1s) == 0
+  }))
+}
+
+test "a garbled report shares an unlisted sensor's closure, with its retries and its alarm" {
+  in_house(() => with_valves(main: silent, options: "--timeout 100ms --tries 2", process => {
+    start = Clock.monotonic()
+    tell("leak washing machine")
+    wait(30ms)
+    tell("leak attic")
+    wait(20ms)
+    process.signal(:term)
+    wait(149ms)
+    expect not process.stdout().contains("ALARM")
+    expect process.wait_for_exit(2ms) == 1
+    expect order_times(:main, start) == [0, 100]
+    expect process.stdout().count("LEAK") == 1 and process.stdout().count("ALARM") == 1
+  }))
+}
+
+test "other unreadable messages order nothing, and any white space may surround a name" {
+  in_house(() => with_valves(options: "--timeout 100ms --tries 2", process => {
+    for message in ["LEAK washer", "leaks washer", "closed main", ""] { tell(message) }
+    wait(1s)
+    expect events(process) == List<Text>.filled(4, "ignored a message that couldn't be read")
+    expect FakeValve.all.map(valve => Valves.heard_by(valve).size) == [0, 0, 0]
+
+    tell("leak\twasher\r\n")
+    wait(1s)
+    expect FakeValve.all.filter(valve => not Valves.heard_by(valve).is_empty()) == [:laundry]
+    expect events(process).last() == "laundry: CLOSED the laundry valve (order 1)"
+  }))
+}
+
 // Names that are easy to mix up. A sensor and a valve may have the same one.
 table Label | word: Text {
   plain     | "tub"
