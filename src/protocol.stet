@@ -39,8 +39,30 @@ pub fn Order.message(self) -> Text { "close {@valve} {@id()}\n" }
 
 pub fn Order.id(self) -> Text { "{@run}-{@number}" }
 
+pub spec fn first_word_is_leak(datagram: [u8]) -> Bool {
+  any start in 0..datagram.size { has_leak_at(datagram, start) }
+}
+
+// The word `leak` starts here, with only white space before it.
+spec fn has_leak_at(datagram: [u8], start: Int) -> Bool {
+  end = start + 4
+  0 <= start
+    and end <= datagram.size
+    and is_blank(datagram, 0, start)
+    and datagram[start..end] == "leak"
+    and (end == datagram.size or datagram[end].is_space())
+}
+
+spec fn is_blank(datagram: [u8], from: Int, to: Int) -> Bool {
+  every at, byte in datagram {
+    if from <= at < to { byte.is_space() }
+  }
+}
+
 // Reads `leak SENSOR` or `closed VALVE ID`, and returns none for anything else.
 pub fn parse(datagram: [u8]) -> Message? {
+  claim (result is some(:leak(_))) == first_word_is_leak(datagram)
+
   text = try datagram.utf8()
   match text.words().list()[..] {
     ["leak", sensor] if is_name(sensor) => :leak(sensor)

@@ -272,8 +272,10 @@ fn Watcher.handle_waiting_datagrams(edit self, socket: net.Socket) {
 }
 
 fn Watcher.handle_datagram(edit self, datagram: [u8]) {
+  // Every datagram whose first word is `leak` counts as a leak, and no other does.
+  claim (Supervisor.report_leak called) == protocol.first_word_is_leak(datagram)
+
   // The supervisor hears of a leak in the sensor's own zone.
-  claim if protocol.parse(datagram) is some(:leak(_)) { Supervisor.report_leak called }
   claim before Supervisor.report_leak(_, zone, name) {
     protocol.parse(datagram) is some(:leak(sensor))
       and name == sensor
