@@ -1,19 +1,22 @@
 # Notes
 
 ## Open questions
-- **Should a leak report with a malformed name close the main?** `leak washing machine` is only logged
-  as unreadable, though a well-formed name that isn't in the file does close the main.
+None.
 
 ## Rules that must always hold
-1. When a sensor reports water, the valve of its own branch is ordered closed.
+1. When a listed sensor sends a well-formed report, the valve of its own branch is ordered closed
+   first.
 2. No leak is forgotten: its branch valve confirms, or the retries run out and the main is ordered
    closed.
 3. If the main stays silent too, I get a clear alarm.
 4. The whole house doesn't lose its water until the branch valve has had all its tries and its time.
-   The only exception is an unlisted sensor's leak, which goes straight to the main.
+   The only exceptions are an unlisted sensor's leak and a garbled report, which go straight to the
+   main.
 5. One stalled valve never delays another.
 6. A reply counts only for the order that it answers.
 7. Asking the command to stop abandons no closure, and it does stop once they have ended.
+8. Every datagram whose first word is `leak` counts as a leak, whatever follows, and no other does.
+9. Nothing that a device sends can put a control character or a line break into what's printed.
 
 ## Other rules
 - Reports from a branch whose closure is pending join it, print nothing and leave its timers alone.
@@ -21,6 +24,11 @@
   have reopened the valve. So a wet sensor with dead valves repeats the alarm.
 - During a stop, each sensor starts at most one more closure, so each one that newly gets wet can add
   one closure's time to the stop.
+- During a stop, two garbled reports are from the same sensor just when their whole datagrams are the
+  same, white space included. Neither is ever a repeat of a well-formed report, nor the other way
+  round.
+- White space in a message is a space, tab, line feed, carriage return or form feed, and may come
+  before the first word too.
 - A late answer to an earlier try counts, as long as that order is still pending.
 - A branch's late confirmation doesn't call off the main.
 - Two leaks that both reach the main each give it their own order, and each needs its own reply.

@@ -42,6 +42,15 @@ Each message is one line of text in its own UDP datagram. Devices send to the `l
 | leakguard | `close VALVE ID` | To the valve's address. A retry has the same ID. The main's name is `main` |
 | A valve | `closed VALVE ID` | Once it's shut, for each order that it gets, even if it was shut already |
 
+A leak at a sensor that isn't in the file goes straight to the main. So does a *garbled report*: a
+datagram whose first word is exactly `leak`, but which isn't well formed, such as
+`leak washing machine`. No branch is guessed, even if it contains a listed name. Its `LEAK` line shows
+what followed `leak`, trimmed and then cut to 64 bytes, with `?` for each byte outside printable
+ASCII, or just `?` if nothing followed.
+
+Any other message that can't be read is logged and ignored. That includes `LEAK washer`, `leaks` and
+a garbled `closed`, so **a sensor that gets the first word wrong closes no valve**.
+
 Messages aren't authenticated, so keep the devices on a network that you trust. There's no message
 that opens a valve.
 

@@ -5,7 +5,7 @@ import json { Json }
 import net
 import settings
 import system { Setting }
-import ./protocol { Name, Valve }
+import ./protocol { Name, Sensor, Valve }
 import ./supervisor { Zone }
 
 pub data HouseFile is Json { listen: Setting, main: Setting, branches: List<Branch> }
@@ -64,10 +64,17 @@ pub fn House.new(file: HouseFile) -> House {
   house
 }
 
-pub fn House.zone_of(self, sensor: Str) -> Zone {
-  claim if @zones.get(sensor) is some(zone) { result == zone } else { result is :unlisted }
+pub fn House.zone_of(self, sensor: Sensor) -> Zone {
+  claim if sensor is :named(name) and @zones.get(name) is some(zone) {
+    result == zone
+  } else {
+    result is :unlisted
+  }
 
-  @zones.get(sensor) else :unlisted
+  match sensor {
+    :named(name) => @zones.get(name) else :unlisted
+    :garbled(_, _) => :unlisted
+  }
 }
 
 pub fn House.address_of(self, valve: Valve) -> settings.Peer {

@@ -14,10 +14,10 @@ fn refusal(file: HouseFile) -> Text {
 test "sensors lead to their branch, and valves to their address" {
   kitchen = Branch { valve: "kitchen", address: "10.0.0.3:7403", sensors: ["fridge"] }
   house = House(file_with([laundry(), kitchen]))
-  expect house.zone_of("washer") == :branch("laundry")
-  expect house.zone_of("sink") == :branch("laundry")
-  expect house.zone_of("fridge") == :branch("kitchen")
-  expect house.zone_of("attic") == :unlisted
+  expect house.zone_of(:named("washer")) == :branch("laundry")
+  expect house.zone_of(:named("sink")) == :branch("laundry")
+  expect house.zone_of(:named("fridge")) == :branch("kitchen")
+  expect house.zone_of(:named("attic")) == :unlisted
   expect house.address_of(:main).port == 7401
   expect house.address_of(:branch("kitchen")).port == 7403
 }

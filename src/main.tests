@@ -751,6 +751,46 @@ test "another sensor's leak during a stop gets an attempt of its own" {
   }))
 }
 
+test "during a stop, a garbled report is a repeat only of the very same bytes" {
+  long = "leak {"a".repeat(64)}"
+  (first, second, closures) = each<(Text, Text, Int)>(
+    ("leak washing machine", "leak washing machine", 1),
+    ("leak washing machine", "leak washing machine\n", 2),
+    ("leak washing machine", " leak washing machine", 2),
+    ("leak küche", "leak köche", 2),
+    ("{long}x", "{long}y", 2),
+    ("{long}x", long, 2),
+    (long, "{long}x", 2),
+    (long, "{long}\n", 1),  // These are well formed, and so go by their name.
+  )
+  in_house(() => with_valves(laundry: Manner { delays: [2900ms] }, process => {
+    tell("leak washer")  // This keeps the stop going.
+    process.signal(:term)
+    for report in [first, second, first, second] {
+      wait(100ms)
+      tell(report)
+    }
+
+    expect process.wait_for_exit(3s) == 0
+    expect Valves.heard_by(:main).size == closures
+    expect process.stdout().count("unlisted sensor: still wet") == 4 - closures
+  }))
+}
+
+test "a garbled report that differs every time can't hold off a stop" {
+  (main_valve, code) = each((Manner { delays: [250ms] }, 0), (silent, 1))
+  in_house(() => with_valves(main: main_valve, process => {
+    for count in 0..=30 {
+      tell("leak washer {count}")
+      if count == 0 { process.signal(:term) }
+      wait(101ms)
+    }
+
+    expect process.exit_code() == code
+    expect process.stdout().count("LEAK") == 1
+  }))
+}
+
 table Sensor | zone: Text {
   washer     | "laundry"
   tub        | "laundry"

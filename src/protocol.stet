@@ -6,6 +6,9 @@ const name_bytes = ascii_set_where(c => c is 'a'..='z' | 'A'..='Z' | '0'..='9' |
 // An order has to fit in one datagram, with its valve's name.
 const max_name_size = 64
 
+// How many bytes of a garbled report are shown.
+const max_excerpt_size = 64
+
 // The name of a sensor or a valve. It's one word of a message, and is safe to print.
 pub type Name = Text
   where is_name(it), "must be 1 to 64 letters, digits, dots, dashes or underscores"
@@ -33,7 +36,19 @@ pub Valve is Shown {
 // before a restart can't pass for a new one. `number` counts the orders of that run.
 pub data Order { valve: Valve, run: u64, number: u64 }
 
-pub type Message = leak(sensor: Name) | closed(Order)
+// Who reported a leak. A garbled report has no name to go by, so its whole datagram stands for one.
+pub type Sensor = named(Name) | garbled(datagram: List<u8>, excerpt: Text)
+
+pub Sensor is Shown {
+  fn text(self) -> Text {
+    match self {
+      :named(name) => name
+      :garbled(_, shown) => shown
+    }
+  }
+}
+
+pub type Message = leak(Sensor) | closed(Order)
 
 pub fn Order.message(self) -> Text { "close {@valve} {@id()}\n" }
 
@@ -59,13 +74,17 @@ spec fn is_blank(datagram: [u8], from: Int, to: Int) -> Bool {
   }
 }
 
-// Reads `leak SENSOR` or `closed VALVE ID`, and returns none for anything else.
+// Reads `leak SENSOR`, a garbled report or `closed VALVE ID`, and returns none for anything else.
 pub fn parse(datagram: [u8]) -> Message? {
   claim (result is some(:leak(_))) == first_word_is_leak(datagram)
 
+  if after_leak(datagram) is some(rest) {
+    if rest.utf8() is some(name) and is_name(name) { return :leak(:named(name)) }
+    return :leak(:garbled(datagram, excerpt(rest)))
+  }
+
   text = try datagram.utf8()
   match text.words().list()[..] {
-    ["leak", sensor] if is_name(sensor) => :leak(sensor)
     ["closed", valve, id] if is_name(valve) => {
       (run, some(number)) = id.cut('-') else return none
       :closed(Order {
@@ -76,4 +95,22 @@ pub fn parse(datagram: [u8]) -> Message? {
     }
     else => none
   }
+}
+
+// If the first word is `leak`, returns what follows it, without the white space around that.
+fn after_leak(datagram: [u8]) -> [u8]? {
+  rest = try datagram.trim_start().strip_prefix("leak")
+  if rest.first() is some(next) and not next.is_space() { return none }
+  rest.trim()
+}
+
+fn excerpt(bytes: [u8]) -> Text {
+  if bytes.is_empty() { return "?" }
+
+  var shown = ""
+  for byte in bytes.first_items(max_excerpt_size) {
+    shown.push(if byte is ' '..='~' { byte } else { '?' })
+  }
+
+  shown
 }

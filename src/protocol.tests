@@ -2,17 +2,19 @@ expect Order { valve: :branch("laundry"), run: 77, number: 3 }.message() == "clo
 
 test "a message is read with or without a line ending" {
   ending = each("", "\n", "\r\n")
-  expect parse("leak washer{ending}") == :leak("washer")
+  expect parse("leak washer{ending}") == :leak(:named("washer"))
   expect parse("closed main 7-1{ending}") == :closed(Order { valve: :main, run: 7, number: 1 })
 }
 
 test "anything else is no message" {
   text = each(
     "",
-    "leak",
-    "leak a b",
     "dry washer",
-    "leak \u{1b}[2J",
+    "dry leak",
+    "LEAK washer",
+    "leaks",
+    "leak\u{0}",
+    "leak\u{b}washer",
     "closed main",
     "closed main 7",
     "closed main 7-",
@@ -25,8 +27,22 @@ test "anything else is no message" {
 }
 
 expect parse([0xff, 0xfe]) is none
-expect parse("leak {"a".repeat(64)}") is not none
-expect parse("leak {"a".repeat(65)}") is none
+expect parse("leak {"a".repeat(64)}") is some(:leak(:named(_)))
+expect parse("leak {"a".repeat(65)}") is some(:leak(:garbled(_, _)))
+
+test "a garbled report is trimmed, then cut to 64 bytes, and shown in printable ASCII" {
+  (datagram, shown) = each<(Text, Text)>(
+    ("leak", "?"),
+    (" leak \r\n", "?"),
+    ("leak a b", "a b"),
+    ("leak \u{1b}[2J", "?[2J"),
+    ("leak \u{1f} ~\u{7f}", "? ~?"),
+    ("leak{" ".repeat(100)}a\tb\n", "a?b"),
+    ("leak {"a".repeat(63)} b", "{"a".repeat(63)} "),
+    ("leak {"a".repeat(63)}ü", "{"a".repeat(63)}?"),
+  )
+  expect parse(datagram) == :leak(:garbled(datagram.bytes, shown))
+}
 
 test "a name is made of just the bytes that README.md lists, and is read as it was written" {
   allowed = "abcdefghijklmnopqrstuvwxyzABCDEFGHIJKLMNOPQRSTUVWXYZ0123456789.-_"
@@ -36,10 +52,10 @@ test "a name is made of just the bytes that README.md lists, and is read as it w
     leak = parse(concat(["leak ", name]))
     reply = parse(concat(["closed ", name, " 7-1"]))
     if allowed.bytes.has(byte) {
-      expect leak is some(:leak(sensor)) and sensor.bytes == name
+      expect leak is some(:leak(:named(sensor))) and sensor.bytes == name
       expect reply is some(:closed(Order { valve: :branch(valve), .. })) and valve.bytes == name
     } else {
-      expect leak is none and reply is none
+      expect leak is some(:leak(:garbled(_, _))) and reply is none
     }
   }
 }

@@ -1,12 +1,12 @@
 // What the homeowner is told: one line for each event.
 
 import ./output { Output, Urgency }
-import ./protocol { Order }
+import ./protocol { Order, Sensor }
 import ./supervisor { Decision, Zone }
 
 pub fn started(host: Str, port: Int) { say("watching for leaks on {host}:{port}") }
 
-pub fn leak(zone: Zone, sensor: Str) { say("{label(zone)}: LEAK at {sensor}") }
+pub fn leak(zone: Zone, sensor: Sensor) { say("{label(zone)}: LEAK at {sensor}") }
 
 pub fn decision(zone: Zone, decided: Decision) {
   match decided {

@@ -1,14 +1,15 @@
 // Decides what to do about each leak, reply and timeout. It uses no ports: the caller passes in the
 // time, and carries out the Decision that comes back.
 
-import ./protocol { Order, Valve }
+import ./protocol { Order, Sensor, Valve }
 
 pub type Attempts = Int where it >= 1, "must be at least 1"
 
 // Each valve is sent its order up to `attempts` times, and has `timeout` to answer each time.
 pub data Policy { attempts: Attempts, timeout: Duration }
 
-// Where a leak is. Sensors that the house's file doesn't list have only the main to protect them.
+// Where a leak is. Sensors that the house's file doesn't list, and those whose reports are garbled,
+// have only the main to protect them.
 pub type Zone = branch(name: Text) | unlisted
 
 // A closure that's pending. Its order has been sent `attempt` times so far. It has no deadline
@@ -44,7 +45,7 @@ pub type Supervisor {
   pub readonly pending: Map<Zone, Closure> = Map(),
   pub readonly is_stopping: Bool = false,
   // These sensors start no more closures, or they could take turns to hold off a stop forever.
-  heard_while_stopping: Set<Text> = Set(),
+  heard_while_stopping: Set<Sensor> = Set(),
 }
   // A leak never closes another branch's valve.
   claim every zone, closure in @pending {
@@ -107,7 +108,7 @@ pub fn Supervisor.new(policy: Policy, run: u64) -> Supervisor {
   Supervisor { policy, run }
 }
 
-pub fn Supervisor.report_leak(edit self, zone: Zone, sensor: Str) -> Decision {
+pub fn Supervisor.report_leak(edit self, zone: Zone, sensor: Sensor) -> Decision {
   claim match result {
     :start(order) => not (old @pending).has(zone)
       and not (old @heard_while_stopping).has(sensor)
@@ -124,7 +125,7 @@ pub fn Supervisor.report_leak(edit self, zone: Zone, sensor: Str) -> Decision {
   claim @is_stopping == old @is_stopping
 
   // One sensor's report never makes another count as handled.
-  claim every other: Text {
+  claim every other: Sensor {
     @heard_while_stopping.has(other)
       == ((old @heard_while_stopping).has(other) or (@is_stopping and other == sensor))
   }

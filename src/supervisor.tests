@@ -1,5 +1,6 @@
 const laundry = Zone.branch("laundry")
 const kitchen = Zone.branch("kitchen")
+const washer = Sensor.named("washer")
 
 fn new_supervisor() -> Supervisor { Supervisor(Policy { attempts: 2, timeout: 1s }, run: 7) }
 
@@ -17,18 +18,18 @@ fn Supervisor.time_out(edit self, zone: Zone, since: Duration) {
 
 test "a confirmation ends the closure, and the next leak gets a new order" {
   var supervisor = new_supervisor()
-  expect supervisor.report_leak(laundry, "washer") == :start(order_for("laundry", 1))
+  expect supervisor.report_leak(laundry, washer) == :start(order_for("laundry", 1))
   expect supervisor.confirm(order_for("laundry", 1)) == laundry
   expect supervisor.check_deadline(laundry, at(1h)) is none
 
-  expect supervisor.report_leak(laundry, "washer") == :start(order_for("laundry", 2))
+  expect supervisor.report_leak(laundry, washer) == :start(order_for("laundry", 2))
   expect supervisor.confirm(order_for("laundry", 1)) is none
   expect supervisor.pending_zones() == [laundry]
 }
 
 test "silence leads to a retry, the main and an alarm, however often the sensor repeats" {
   var supervisor = new_supervisor()
-  _ = supervisor.report_leak(laundry, "washer")
+  _ = supervisor.report_leak(laundry, washer)
   expected: List<Decision> = [
     :retry(order_for("laundry", 1), 2),
     :escalate(order_for("main", 2)),
@@ -40,7 +41,7 @@ test "silence leads to a retry, the main and an alarm, however often the sensor 
     expect supervisor.check_deadline(laundry, at(1h)) is none  // The try hasn't been sent yet.
     supervisor.start_timer(supervisor.pending[laundry].order, at(1s * index))
     deadline = at(1s * (index + 1))
-    expect supervisor.report_leak(laundry, "washer") == :already_closing
+    expect supervisor.report_leak(laundry, washer) == :already_closing
     expect supervisor.next_deadline() == deadline
     expect supervisor.check_deadline(laundry, deadline - 1us) is none
     expect supervisor.check_deadline(laundry, deadline) == decision
@@ -51,8 +52,8 @@ test "silence leads to a retry, the main and an alarm, however often the sensor 
 
 test "a reply with the wrong valve, run or number counts for nothing" {
   var supervisor = new_supervisor()
-  _ = supervisor.report_leak(laundry, "washer")
-  _ = supervisor.report_leak(kitchen, "sink")
+  _ = supervisor.report_leak(laundry, washer)
+  _ = supervisor.report_leak(kitchen, :named("sink"))
   reply = each(order_for("kitchen", 1), order_for("main", 1), order_for("laundry", 3), Order {
     ..order_for("laundry", 1),
     run: 6,
@@ -64,7 +65,7 @@ test "a reply with the wrong valve, run or number counts for nothing" {
 
 test "a branch that answers after the escalation doesn't call off the main" {
   var supervisor = new_supervisor()
-  _ = supervisor.report_leak(laundry, "washer")
+  _ = supervisor.report_leak(laundry, washer)
   supervisor.time_out(laundry, 0s)
   supervisor.time_out(laundry, 1s)
   expect supervisor.confirm(order_for("laundry", 1)) is none
@@ -73,7 +74,7 @@ test "a branch that answers after the escalation doesn't call off the main" {
 
 test "a long pause uses up only one try" {
   var supervisor = new_supervisor()
-  _ = supervisor.report_leak(laundry, "washer")
+  _ = supervisor.report_leak(laundry, washer)
   supervisor.start_timer(order_for("laundry", 1), at(0s))
   expect supervisor.check_deadline(laundry, at(1h)) == :retry(order_for("laundry", 1), 2)
   supervisor.start_timer(order_for("laundry", 1), at(1h))
@@ -84,17 +85,17 @@ test "a sensor that reports during a stop gets one last closure, however that en
   (deadlines, reply) =
     each<(Int, Order?)>((0, order_for("laundry", 1)), (2, order_for("main", 2)), (4, none))
   var supervisor = new_supervisor()
-  _ = supervisor.report_leak(laundry, "washer")
+  _ = supervisor.report_leak(laundry, washer)
   supervisor.request_stop()
-  expect supervisor.report_leak(laundry, "washer") == :already_closing
+  expect supervisor.report_leak(laundry, washer) == :already_closing
   for second in 0..deadlines { supervisor.time_out(laundry, 1s * second) }
   if reply is some(order) { expect supervisor.confirm(order) == laundry }
 
-  expect supervisor.report_leak(laundry, "washer") == :already_handled
+  expect supervisor.report_leak(laundry, washer) == :already_handled
   expect supervisor.may_exit()
 }
 
 test "an unlisted sensor's leak goes straight to the main" {
   var supervisor = new_supervisor()
-  expect supervisor.report_leak(:unlisted, "attic") == :start(order_for("main", 1))
+  expect supervisor.report_leak(:unlisted, :named("attic")) == :start(order_for("main", 1))
 }

@@ -276,9 +276,9 @@ fn Watcher.handle_datagram(edit self, datagram: [u8]) {
   claim (Supervisor.report_leak called) == protocol.first_word_is_leak(datagram)
 
   // The supervisor hears of a leak in the sensor's own zone.
-  claim before Supervisor.report_leak(_, zone, name) {
+  claim before Supervisor.report_leak(_, zone, heard) {
     protocol.parse(datagram) is some(:leak(sensor))
-      and name == sensor
+      and heard == sensor
       and zone == (old @house).zone_of(sensor)
   }
 
