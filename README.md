@@ -59,13 +59,20 @@ that opens a valve.
 ### Proved
 
 The file (src/house.stet). If it's accepted:
-- Each sensor leads to the branch that lists it, and any other sensor to no branch.
+- Each sensor leads to the branch that lists it, and any other sensor, or a garbled report, to no
+  branch.
 - Each valve, and the main, has the address that's written for it.
+
+The messages (src/protocol.stet):
+- A datagram is read as a leak just when its first word is `leak`.
+- A well-formed report is read as its sensor's name, and any other as a garbled report with its own
+  bytes.
+- The text that's taken from a datagram to be shown, for a sensor or a valve, is all printable ASCII.
 
 The decisions (src/supervisor.stet):
 - A branch's leak starts an order for that branch's valve, unless its closure is already pending or
-  that same sensor has already reported during the current stop. An unlisted sensor's leak does the
-  same for the main.
+  that same sensor has already reported during the current stop. An unlisted sensor's leak or a
+  garbled report does the same for the main.
 - A closure ends only by a confirmation or an alarm, and within a bounded number of timeouts.
 - A branch's closure turns to the main only when its valve has had every try, each with its full
   timeout. It ends in an alarm only when the main has had the same. The tries and the timeout are
@@ -98,7 +105,9 @@ The event loop (src/watch.stet), which waits for an event and then does what's d
 They're about calls that return, and take Stet's library and the clock on trust. These are only
 tested:
 - Reading the JSON, the options and their defaults, and which files are accepted.
-- Parsing a message, and the wording of an order and of each printed line.
+- Parsing a reply, which bytes a name may have, and which part of a garbled report is shown.
+- The wording of an order and of each printed line, and so that no line shows a device's bytes by
+  some other route.
 - The queues between the loop and the sending tasks, and so that each receipt starts its try's timer,
   and that a send which hangs delays no other.
 - Real time: that orders leave promptly, that waiting replies are all read before a deadline is
@@ -111,7 +120,8 @@ queues take all that they're given.
 
 ### The tests
 
-They run the whole command on a simulated network, with generated houses, with valves that answer
-late, twice or never, on a slow machine, and with sends, sockets and output that fail.
-test/real_devices.py runs the built program with real sockets and signals, under a flood, with its
-output slow, with either stream stuck, closed or full, and with a thousand closures pending.
+They run the whole command on a simulated network, with generated houses and datagrams, with valves
+that answer late, twice or never, on a slow machine, and with sends, sockets and output that fail.
+test/real_devices.py runs the built program with real sockets and signals, with the largest datagram,
+under a flood, with its output slow, with either stream stuck, closed or full, and with a thousand
+closures pending.

@@ -270,6 +270,46 @@ test "other unreadable messages order nothing, and any white space may surround 
   }))
 }
 
+// What a datagram is made of, so that a drawn one is often nearly a message.
+table Piece | text: Text {
+  leak      | "leak"
+  report    | "leak "
+  washer    | "washer"
+  closed    | "closed "
+  id        | " 7-1"
+  space     | " "
+  line_end  | "\r\n"
+}
+
+type Scrap = piece(Piece) | byte(u8)
+
+test "any datagram orders the valve that its words call for, and prints only plain lines" (
+  opening: Piece,
+  scraps: List<Scrap>,
+) {
+  var datagram = copy opening.text.bytes
+  for scrap in scraps {
+    match scrap {
+      :piece(piece) => datagram.extend(piece.text)
+      :byte(byte) => datagram.push(byte)
+    }
+  }
+
+  ordered: List<FakeValve> = match datagram.words().list()[..] {
+    ["leak", "washer"] => [:laundry]
+    ["leak", ..] => [:main]
+    else => []
+  }
+
+  in_house(() => with_valves(process => {
+    tell(datagram)
+    wait(10s)
+    expect FakeValve.all.filter(valve => not Valves.heard_by(valve).is_empty()) == ordered
+    expect process.stdout().bytes.filter(byte => byte is not ' '..='~')
+      == "\n".repeat(if ordered.is_empty() { 2 } else { 4 }).bytes
+  }))
+}
+
 // Names that are easy to mix up. A sensor and a valve may have the same one.
 table Label | word: Text {
   plain     | "tub"

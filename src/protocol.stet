@@ -63,20 +63,39 @@ spec fn has_leak_at(datagram: [u8], start: Int) -> Bool {
   end = start + 4
   0 <= start
     and end <= datagram.size
-    and is_blank(datagram, 0, start)
+    and datagram[..start].all(byte => byte.is_space())
     and datagram[start..end] == "leak"
     and (end == datagram.size or datagram[end].is_space())
 }
 
-spec fn is_blank(datagram: [u8], from: Int, to: Int) -> Bool {
-  every at, byte in datagram {
-    if from <= at < to { byte.is_space() }
+// The datagram is the word `leak`, then this name, and otherwise only white space.
+spec fn is_report_from(datagram: [u8], name: Name) -> Bool {
+  any start in 0..datagram.size {
+    has_leak_at(datagram, start) and datagram[start + 4..].trim() == name.bytes
   }
+}
+
+spec fn is_printable(text: Str) -> Bool {
+  every byte in text.bytes { 32 <= byte <= 126 }
 }
 
 // Reads `leak SENSOR`, a garbled report or `closed VALVE ID`, and returns none for anything else.
 pub fn parse(datagram: [u8]) -> Message? {
   claim (result is some(:leak(_))) == first_word_is_leak(datagram)
+
+  // A well-formed report goes by its name, and any other by its own bytes.
+  claim every name: Name {
+    (result == :leak(:named(name))) == is_report_from(datagram, name)
+  }
+
+  claim if result is some(:leak(:garbled(bytes, _))) { bytes == datagram }
+
+  // No text that's taken from a datagram holds a control character or a line break.
+  claim match result {
+    some(:leak(sensor)) => is_printable(sensor.text())
+    some(:closed(order)) => is_printable(order.valve.text())
+    none => true
+  }
 
   if after_leak(datagram) is some(rest) {
     if rest.utf8() is some(name) and is_name(name) { return :leak(:named(name)) }
@@ -105,6 +124,8 @@ fn after_leak(datagram: [u8]) -> [u8]? {
 }
 
 fn excerpt(bytes: [u8]) -> Text {
+  claim is_printable(result)
+
   if bytes.is_empty() { return "?" }
 
   var shown = ""

@@ -99,6 +99,17 @@ def a_leak_that_arrives_with_the_stop_is_not_lost():
         assert process.wait(PATIENCE) == 0
 
 
+def the_largest_garbled_report_closes_the_main():
+    with house(1, "5s") as (process, main, branches):
+        tell(branches, "")
+        branches.sendto(b"leak s0\n\x1b[2J".ljust(65507, b"\xff"), SUPERVISOR)
+        assert confirm_next(main) == "main"
+        process.terminate()
+        output, _ = process.communicate(timeout=PATIENCE)
+        assert process.returncode == 0 and output.count("couldn't be read") == 1, output
+        assert "unlisted sensor: LEAK at s0??[2J" + "?" * 57 + "\n" in output, output
+
+
 def a_flood_and_unread_output_hold_nothing_up():
     with house(2, "500ms") as (process, main, branches):
         for _ in range(1000):  # These print several times what the pipe holds.
@@ -201,6 +212,7 @@ def a_thousand_closures_can_be_pending():
 
 a_stop_waits_for_the_main()
 a_leak_that_arrives_with_the_stop_is_not_lost()
+the_largest_garbled_report_closes_the_main()
 a_closed_pipe_does_not_end_it()
 alarms_get_out_while_either_stream_works()
 a_thousand_closures_can_be_pending()
