@@ -18,6 +18,11 @@ alarm 15 s later. To see that happen, report a leak from another bash shell:
 valve is, and each branch's valve and sensors. Addresses are an IPv4 address and a port. Names are 1
 to 64 ASCII letters, digits, dots, dashes or underscores, and case matters.
 
+A file is refused if a valve has the same address and port as `listen` or is at 0.0.0.0, or if a valve
+or `listen` is at 255.255.255.255 or a multicast address (224.0.0.0 to 239.255.255.255). Listening on
+0.0.0.0 is allowed, and valves may share an address. Other unusable addresses aren't caught, such as a
+subnet's broadcast address, or this machine's own address and port when `listen` is on 0.0.0.0.
+
 Each event is a line on standard output. Alarms go to standard error too, in case the first is stuck
 or broken, so a terminal shows them twice.
 
@@ -62,6 +67,8 @@ The file (src/house.stet). If it's accepted:
 - Each sensor leads to the branch that lists it, and any other sensor, or a garbled report, to no
   branch.
 - Each valve, and the main, has the address that's written for it.
+- No valve is at 0.0.0.0 or at the address and port that it listens on, and neither a valve nor that
+  address is 255.255.255.255 or multicast.
 
 The messages (src/protocol.stet):
 - A datagram is read as a leak just when its first word is `leak`.
@@ -104,7 +111,8 @@ The event loop (src/watch.stet), which waits for an event and then does what's d
 
 They're about calls that return, and take Stet's library and the clock on trust. These are only
 tested:
-- Reading the JSON, the options and their defaults, and which files are accepted.
+- Reading the JSON, the options and their defaults, that a good file is accepted, and what a refusal
+  says.
 - Parsing a reply, which bytes a name may have, and which part of a garbled report is shown.
 - The wording of an order and of each printed line, and so that no line shows a device's bytes by
   some other route.

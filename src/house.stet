@@ -17,6 +17,20 @@ pub type House {
   pub readonly addresses: Map<Valve, settings.Peer> = Map(),
   zones: Map<Text, Zone> = Map(),
 }
+  // It holds none of the addresses that README.md says are refused.
+  claim is_unicast(@listen_host)
+  claim every _, peer in @addresses {
+    is_unicast(peer.host)
+      and addr.parse(peer.host) != :v4(0)
+      and (addr.parse(peer.host) != addr.parse(@listen_host) or peer.port != @listen_port)
+  }
+
+// It's an IPv4 address, and is neither 255.255.255.255 nor one that begins with 224 to 239.
+spec fn is_unicast(host: Str) -> Bool {
+  addr.parse(host) is some(:v4(number))
+    and number != u32.max_value()
+    and not 224 <= number >> 24 <= 239
+}
 
 spec fn Branch.lists(self, sensor: Str) -> Bool {
   any own in @sensors { own == sensor }
@@ -49,7 +63,8 @@ pub fn House.new(file: HouseFile) -> House {
 
   (listen_host, listen_port) =
     settings.parse_address(file.listen) else fail bad_address(file.listen)
-  if not is_ipv4(listen_host) or listen_port == 0 { fail bad_address(file.listen) }
+  if listen_port == 0 { fail bad_address(file.listen) }
+  check_host(listen_host, file.listen)
 
   var house = House { listen_host, listen_port }
   house.add_valve(:main, file.main)
@@ -85,14 +100,25 @@ fn House.add_valve(edit self, valve: Valve, address: Setting) {
   if @addresses.has(valve) { fail invalid("two valves are named {valve}") }
 
   peer = settings.parse_peer(address) else fail bad_address(address)
-  if not is_ipv4(peer.host) { fail bad_address(address) }
+  @check_reachable(valve, peer, address)
+  @addresses[valve] = peer
+}
 
-  // Orders are sent from the socket that listens.
+fn House.check_reachable(self, valve: Valve, peer: settings.Peer, address: Str) {
+  check_host(peer.host, address)
+  if addr.parse(peer.host) is some(:v4(0)) {
+    fail invalid("{address} is no device's address, so the valve {valve} can't be there")
+  }
+
+  if addr.parse(peer.host) == addr.parse(@listen_host) and peer.port == @listen_port {
+    fail invalid("{address} is the listen address, so the valve {valve} can't be there")
+  }
+
+  // Orders are sent from the socket that listens. This comes last, since listening elsewhere
+  // wouldn't mend the mistakes above.
   if net.is_loopback(@listen_host) and not net.is_loopback(peer.host) {
     fail invalid("the valve {valve} can't be reached while listening on a loopback address")
   }
-
-  @addresses[valve] = peer
 }
 
 fn House.add_sensors(edit self, branch: Branch) {
@@ -111,7 +137,15 @@ fn House.add_sensors(edit self, branch: Branch) {
 }
 
 // Host names aren't allowed, since looking one up could stall or fail just when it's needed.
-fn is_ipv4(host: Str) -> Bool { addr.parse(host) is some(:v4(_)) }
+fn check_host(host: Str, address: Str) {
+  some(:v4(number)) = addr.parse(host) else fail bad_address(address)
+  match number {
+    0xffff_ffff => fail invalid("{address} is the broadcast address, and not one device's")
+    0xe000_0000..=0xefff_ffff =>
+      fail invalid("{address} is a multicast address, and not one device's")
+    else => {}
+  }
+}
 
 fn bad_address(address: Str) -> settings.Invalid {
   invalid("{address} isn't an IPv4 address and a port, such as 192.168.1.20:7401")

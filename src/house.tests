@@ -48,3 +48,49 @@ test "an address has to be an IPv4 address and a port" {
 
 expect refusal(HouseFile { ..file_with([]), listen: "127.0.0.1:7400" })
   .contains("the valve main can't be reached")
+
+test "a broadcast or multicast address is refused as that, even when listening on loopback" {
+  (address, complaint) = each<(Setting, Str)>(
+    ("255.255.255.255:7403", "is the broadcast address"),
+    ("224.0.0.0:7403", "is a multicast address"),
+    ("239.255.255.255:7403", "is a multicast address"),
+  )
+  listen = each<Setting>("0.0.0.0:7400", "127.0.0.1:7400")
+  house = HouseFile { listen, main: "127.0.0.1:7401", branches: [] }
+  files = [
+    HouseFile { ..house, branches: [Branch { ..laundry(), address }] },
+    HouseFile { ..house, main: address },
+    HouseFile { ..house, listen: address },
+  ]
+  for file in files { expect refusal(file).contains("\"{address}\" {complaint}") }
+}
+
+test "a valve can't be at 0.0.0.0 or at the listen address, however its port is spelled" {
+  (listen, address, complaint) = each<(Setting, Setting, Str)>(
+    ("0.0.0.0:7400", "0.0.0.0:7403", "is no device's address"),
+    ("127.0.0.1:7400", "0.0.0.0:7403", "is no device's address"),
+    ("127.0.0.1:7400", "127.0.0.1:7400", "is the listen address"),
+    ("10.0.0.9:7400", "10.0.0.9:07400", "is the listen address"),
+  )
+  house = HouseFile { listen, main: "127.0.0.1:7401", branches: [] }
+  expect refusal(HouseFile { ..house, main: address })
+    .contains("\"{address}\" {complaint}, so the valve main can't be there")
+  expect refusal(HouseFile { ..house, branches: [Branch { ..laundry(), address }] })
+    .contains("\"{address}\" {complaint}, so the valve laundry can't be there")
+}
+
+test "addresses next to the refused ones are accepted, and valves may share one" {
+  listen = each<Setting>("0.0.0.0:7400", "10.0.0.9:7400", "223.255.255.255:7400", "240.0.0.0:7400")
+  address = each<Setting>(
+    "10.0.0.9:7401",
+    "10.0.0.8:7400",
+    "127.0.0.1:7400",
+    "10.0.0.255:7401",
+    "0.0.0.1:7401",
+    "223.255.255.255:7401",
+    "240.0.0.0:7401",
+    "255.255.255.254:7401",
+  )
+  branches: List<Branch> = [Branch { ..laundry(), address }]
+  expect refusal(HouseFile { listen, main: address, branches }) == "accepted"
+}

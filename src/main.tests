@@ -405,6 +405,23 @@ test "it refuses to start with a bad option, a bad file or a port that's taken" 
   }))
 }
 
+test "it refuses an address that can't work, and never listens" {
+  (good, bad, complaint) = each(
+    ("127.0.0.1:7401", "127.0.0.1:7400", "the listen address"),
+    ("127.0.0.1:7403", "127.0.0.1:7400", "the listen address"),
+    ("127.0.0.1:7403", "239.255.255.255:7403", "a multicast address"),
+    ("127.0.0.1:7401", "0.0.0.0:7401", "no device's address"),
+    ("127.0.0.1:7400", "255.255.255.255:7400", "the broadcast address"),
+  )
+  in_house(() => {
+    write_file("house.json", house_json.replace(good, bad))
+    outcome = run_command("house.json")
+    expect outcome.exit_code == 2 and outcome.stdout == ""
+    expect outcome.stderr.contains(bad) and outcome.stderr.contains(complaint)
+    expect Udp.listen never called
+  })
+}
+
 test "with nothing pending, a signal stops it at once" {
   in_house(() => with_valves(process => {
     process.signal(each(:term, :int, :hup))
