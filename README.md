@@ -14,6 +14,8 @@ alarm 15 s later. To see that happen, report a leak from another bash shell:
 
     echo "leak washer" > /dev/udp/127.0.0.1/7400
 
+A timeout below 100ms is refused.
+
 [house.json](house.json) is a sample of the homeowner's file. It says where to listen, where the main
 valve is, and each branch's valve and sensors. Addresses are an IPv4 address and a port. Names are 1
 to 64 ASCII letters, digits, dots, dashes or underscores, and case matters.

@@ -8,12 +8,13 @@ import ./output
 import ./supervisor { Attempts, Policy }
 import ./watch
 
-type Timeout = Duration where it > 0s, "must be more than 0s"
+// Any less, such as 5ms typed for 5s, and a healthy valve would pass for a silent one.
+type Timeout = Duration where it >= 100ms, "must be at least 100ms"
 
 // Closes water valves when sensors report leaks.
 data Options {
   file: cli.File,         // the house's valves and sensors, as JSON
-  timeout: Timeout = 5s,  // how long a valve has to answer each try
+  timeout: Timeout = 5s,  // how long a valve has to answer each try, 100ms or more
   tries: Attempts = 3,    // how many times each valve is sent its order
 }
 

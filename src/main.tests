@@ -84,6 +84,7 @@ test "the options set each valve's tries and time, which are three tries of 5 s 
   (options, to_branch, to_main, alarm_after) = each<(Str, List<Int>, List<Int>, Duration)>(
     ("", [0, 5000, 10_000], [15_000, 20_000, 25_000], 30s),
     ("--tries 1", [0], [5000], 10s),
+    ("--timeout 100ms", [0, 100, 200], [300, 400, 500], 600ms),
     ("--tries 4 --timeout 250ms", [0, 250, 500, 750], [1000, 1250, 1500, 1750], 2s),
     ("--tries 2 --timeout 1m", [0, 60_000], [120_000, 180_000], 4m),
   )
@@ -390,7 +391,9 @@ test "in any house, a leak's order goes to its own valve and nowhere else" (
 test "it refuses to start with a bad option, a bad file or a port that's taken" {
   (arguments, complaint) = each(
     ("house.json --tries 0", "must be at least 1"),
-    ("house.json --timeout 0s", "must be more than 0s"),
+    ("house.json --timeout 0s", "must be at least 100ms"),
+    ("house.json --timeout 99ms", "must be at least 100ms"),
+    ("house.json --timeout 99999us", "must be at least 100ms"),
     ("missing.json", "missing.json"),
     ("misspelled.json", "Did you mean sensors?"),
     ("spaced.json", "must be 1 to 64 letters"),

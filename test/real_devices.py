@@ -184,7 +184,7 @@ def alarms_get_out_while_either_stream_works():
         for broken, working in (("stdout", "stderr"), ("stderr", "stdout")):
             _, branches = write_house(2)
             streams = {broken: broken_stream(fault), working: subprocess.PIPE}
-            with program("10ms", **streams) as process:
+            with program("100ms", **streams) as process:
                 stream = getattr(process, working).fileno()
                 seen, give_up = b"", time.monotonic() + PATIENCE
                 for n in range(2):  # The second shows that the first held nothing up.
