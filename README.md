@@ -61,6 +61,11 @@ a garbled `closed`, so **a sensor that gets the first word wrong closes no valve
 Messages aren't authenticated, so keep the devices on a network that you trust. There's no message
 that opens a valve.
 
+It isn't built to stand up to a hostile network. Each stray message prints a line, so a flood can fill
+a log's disk. It can also crowd out real messages, and delay each order by about a second. During a
+stop, each new sensor's name and each different garbled report, of up to 64 KB, is kept in memory, so
+a flood of those can prolong the stop, or use up the memory and end the command with closures pending.
+
 ## What's proved, and what's tested
 
 ### Proved
