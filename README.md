@@ -118,7 +118,7 @@ The event loop (src/watch.stet), which waits for an event and then does what's d
 
 They're about calls that return, and take Stet's library and the clock on trust. These are only
 tested:
-- Reading the JSON, the options and their defaults, that a good file is accepted, and what a refusal
+- Reading the JSON, the options and their defaults, which other files are refused, and what a refusal
   says.
 - Parsing a reply, which bytes a name may have, and which part of a garbled report is shown.
 - The wording of an order and of each printed line, and so that no line shows a device's bytes by
