@@ -17,6 +17,12 @@ None.
 7. Asking the command to stop abandons no closure, and it does stop once they have ended.
 8. Every datagram whose first word is `leak` counts as a leak, whatever follows, and no other does.
 9. Nothing that a device sends can put a control character or a line break into what's printed.
+10. Until a stop, a checked device that goes silent is reported: a sensor within its TIME, and a valve
+    within its TIME plus a check's tries. One whose messages arrive in time is never called silent or
+    unanswering, even if the command was slow to read them.
+11. Checks and troubles never move a valve, delay an order or change how a closure ends.
+12. A stop drops pending checks, and never waits for one. From then on no check is sent, and no
+    trouble begins or ends.
 
 ## Other rules
 - Reports from a branch whose closure is pending join it, print nothing and leave its timers alone.
@@ -37,11 +43,22 @@ None.
 - A file is refused if a valve is at the `listen` address and port or at 0.0.0.0, or if a valve or
   `listen` is at 255.255.255.255 or a multicast address. The error quotes that address and port and
   says what's wrong, even if the loopback rule would refuse it too.
-- A timeout below 100ms is refused.
-- A valve's timeout counts from when its order has left.
-- An order that can't be sent within the timeout is reported, and uses up a try.
+- A timeout, or a TIME for either kind of check, below 100ms is refused.
+- A valve's timeout counts from when its order or its check has left.
+- An order that can't be sent within the timeout is reported, and uses up a try. So does a check, but
+  without a line. Either way the next try waits for that timeout.
+- `ready` counts only for the pending check with that valve and ID, and any other is ignored without a
+  line, with or without `--check-valves`. One whose ID isn't two numbers and a dash is unreadable, as
+  a `closed` is.
+- A `closed` with a check's ID is logged like any other reply that isn't awaited. Confirming an order
+  doesn't end a valve's trouble, and failing to doesn't begin one.
+- A device's TIME counts from when the command read its message, or saw that its tries had run out.
+- `alive low` is a plain `alive` from a sensor named `low`.
+- A leak report from an unlisted name begins no trouble.
+- During a stop, a well-formed `alive` or `ready` is ignored without a line.
 - If the socket fails, that's an alarm, and the command stops as if it had been asked to.
-- Output that isn't read never holds up a valve. Past 10,000 waiting lines, alarms are kept and the
-  rest are only counted. At the end, the last lines get 5 s to be read.
+- Output that isn't read never holds up a valve. Past 10,000 waiting lines, alarms and the lines of
+  troubles are kept and the rest are only counted. At the end, the last lines get 5 s to be read.
 - It needn't stand up to a hostile network.
-- Nothing is saved. After a kill or a power cut, a wet sensor's next report starts the closure again.
+- Nothing is saved. After a kill or a power cut, a wet sensor's next report starts the closure again,
+  and each trouble has to be found again.
