@@ -271,6 +271,20 @@ test "other unreadable messages order nothing, and any white space may surround 
   }))
 }
 
+test "with no checks asked for, `alive` and `ready` print a line only if they're garbled" {
+  in_house(() => with_valves(process => {
+    for message in ["alive tub", "alive tub low", "alive attic", "ready main 7-1"] { tell(message) }
+    wait(1h)
+    expect events(process).is_empty()
+
+    for message in ["alive tub flat", "ready main"] { tell(message) }
+    wait(1s)
+    expect events(process) == List<Text>.filled(2, "ignored a message that couldn't be read")
+    process.signal(:term)
+    expect process.wait_for_exit(1ms) == 0
+  }))
+}
+
 // What a datagram is made of, so that a drawn one is often nearly a message.
 table Piece | text: Text {
   leak      | "leak"

@@ -36,6 +36,11 @@ pub Valve is Shown {
 // before a restart can't pass for a new one. `number` counts the orders of that run.
 pub data Order { valve: Valve, run: u64, number: u64 }
 
+// Asks a valve to answer without moving. Its id is written like an order's.
+pub data Check { valve: Valve, run: u64, number: u64 }
+
+pub type Battery = good | low
+
 // Who reported a leak. A garbled report has no name to go by, so its whole datagram stands for one.
 pub type Sensor = named(Name) | garbled(datagram: List<u8>, excerpt: Text)
 
@@ -48,11 +53,13 @@ pub Sensor is Shown {
   }
 }
 
-pub type Message = leak(Sensor) | closed(Order)
+pub type Message = leak(Sensor) | closed(Order) | alive(Name, Battery) | ready(Check)
 
 pub fn Order.message(self) -> Text { "close {@valve} {@id()}\n" }
 
 pub fn Order.id(self) -> Text { "{@run}-{@number}" }
+
+pub fn Check.message(self) -> Text { "check {@valve} {@run}-{@number}\n" }
 
 pub spec fn first_word_is_leak(datagram: [u8]) -> Bool {
   any start in 0..datagram.size { has_leak_at(datagram, start) }
@@ -79,7 +86,7 @@ spec fn is_printable(text: Str) -> Bool {
   every byte in text.bytes { 32 <= byte <= 126 }
 }
 
-// Reads `leak SENSOR`, a garbled report or `closed VALVE ID`, and returns none for anything else.
+// Reads a device's message or a garbled leak report, and returns none for anything else.
 pub fn parse(datagram: [u8]) -> Message? {
   claim (result is some(:leak(_))) == first_word_is_leak(datagram)
 
@@ -94,6 +101,8 @@ pub fn parse(datagram: [u8]) -> Message? {
   claim match result {
     some(:leak(sensor)) => is_printable(sensor.text())
     some(:closed(order)) => is_printable(order.valve.text())
+    some(:alive(name, _)) => is_printable(name)
+    some(:ready(check)) => is_printable(check.valve.text())
     none => true
   }
 
@@ -105,15 +114,22 @@ pub fn parse(datagram: [u8]) -> Message? {
   text = try datagram.utf8()
   match text.words().list()[..] {
     ["closed", valve, id] if is_name(valve) => {
-      (run, some(number)) = id.cut('-') else return none
-      :closed(Order {
-        valve: Valve.named(valve),
-        run: try run.to_u64(),
-        number: try number.to_u64(),
-      })
+      (run, number) = try parse_id(id)
+      :closed(Order { valve: Valve.named(valve), run, number })
     }
+    ["ready", valve, id] if is_name(valve) => {
+      (run, number) = try parse_id(id)
+      :ready(Check { valve: Valve.named(valve), run, number })
+    }
+    ["alive", name] if is_name(name) => :alive(name, :good)
+    ["alive", name, "low"] if is_name(name) => :alive(name, :low)
     else => none
   }
+}
+
+fn parse_id(id: Str) -> (u64, u64)? {
+  (run, some(number)) = id.cut('-') else return none
+  (try run.to_u64(), try number.to_u64())
 }
 
 // If the first word is `leak`, returns what follows it, without the white space around that.

@@ -4,6 +4,10 @@ test "a message is read with or without a line ending" {
   ending = each("", "\n", "\r\n")
   expect parse("leak washer{ending}") == :leak(:named("washer"))
   expect parse("closed main 7-1{ending}") == :closed(Order { valve: :main, run: 7, number: 1 })
+  expect parse("ready main 7-1{ending}") == :ready(Check { valve: :main, run: 7, number: 1 })
+  expect parse("alive tub{ending}") == :alive("tub", :good)
+  expect parse(" alive\ttub  low{ending}") == :alive("tub", :low)
+  expect parse("alive low{ending}") == :alive("low", :good)
 }
 
 test "anything else is no message" {
@@ -22,6 +26,15 @@ test "anything else is no message" {
     "closed main 7-1-1",
     "closed main 7-1 not",
     "closed main 7-18446744073709551616",
+    "ready main",
+    "ready main 7",
+    "ready main 7-1 not",
+    "alive",
+    "ALIVE tub",
+    "alive tub flat",
+    "alive tub LOW",
+    "alive tub low low",
+    "alive {"a".repeat(65)}",
   )
   expect parse(text) is none
 }
@@ -51,6 +64,12 @@ test "a name is made of just the bytes that README.md lists, and is read as it w
     name = concat(["a", [byte], "z"])
     leak = parse(concat(["leak ", name]))
     reply = parse(concat(["closed ", name, " 7-1"]))
+    others = [
+      concat(["ready ", name, " 7-1"]),
+      concat(["alive ", name]),
+      concat(["alive ", name, " low"]),
+    ]
+    for other in others { expect (parse(other) is not none) == allowed.bytes.has(byte) }
     if allowed.bytes.has(byte) {
       expect leak is some(:leak(:named(sensor))) and sensor.bytes == name
       expect reply is some(:closed(Order { valve: :branch(valve), .. })) and valve.bytes == name
@@ -66,6 +85,12 @@ test "a valve confirms an order by repeating its words" (run: u64, number: u64) 
 
   // An order that's merely echoed confirms nothing.
   expect parse(order.message()) is none
+}
+
+test "a valve answers a check by repeating its words" (run: u64, number: u64) {
+  check = Check { valve: :branch("laundry"), run, number }
+  expect parse(check.message().replace("check ", "ready ")) == :ready(check)
+  expect parse(check.message()) is none
 }
 
 test "no datagram causes a panic" (start: Bool, bytes: List<u8>) {

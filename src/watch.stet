@@ -301,6 +301,7 @@ fn Watcher.handle_datagram(edit self, datagram: [u8]) {
       some(zone) => report.confirmation(zone, order)
       none => report.stale_reply(order)
     }
+    :alive(_, _) | :ready(_) => {}
   }
 }
 
