@@ -3,7 +3,7 @@
 import net
 import sim
 import tasks
-import server/scenarios { HostProcess, becomes_true, start_command }
+import server/scenarios { HostProcess, start_command, wait }
 
 pub const house_json = """
   \{
@@ -32,11 +32,15 @@ pub const silent = Manner { delays: [] }
 
 pub data Heard { valve: FakeValve, id: Text, at: MonotonicTime }
 
-pub type Recording { orders: List<Heard> = [] }
+pub type Recording { orders: List<Heard> = [], started: MonotonicTime? = none }
 
-pub shared port Valves = Recording { record, heard_by }
+pub shared port Valves = Recording { note_start, start, record, heard_by }
 
 pub fn Recording.new() -> Recording { Recording {} }
+
+pub fn Recording.note_start(edit self, now: MonotonicTime) { @started = now }
+
+pub fn Recording.start(self) -> MonotonicTime { @started else panic("the command hasn't started") }
 
 pub fn Recording.record(edit self, take heard: Heard) { @orders.push(heard) }
 
@@ -70,7 +74,14 @@ pub fn with_valves(
 
 pub fn start_supervisor(options: Str = quick) -> HostProcess {
   process = start_command("house.json {options}")
-  expect becomes_true(1s, () => process.stdout().contains("watching for leaks"))
+  Valves.note_start(Clock.monotonic())
+
+  // Checks are timed from the start, so this returns as soon as it can.
+  while not process.stdout().contains("watching for leaks") {
+    expect Clock.monotonic() < Valves.start() + 1s
+    wait(1ms)
+  }
+
   process
 }
 

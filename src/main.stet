@@ -3,22 +3,24 @@ import io
 import net
 import settings
 import sockets
+import ./health { Schedule }
 import ./house { House, HouseFile }
 import ./output
 import ./supervisor { Attempts, Policy }
 import ./watch
 
-// Any less, such as 5ms typed for 5s, and a healthy valve would pass for a silent one.
+// Any less, such as 5ms typed for 5s, and a healthy device would pass for a silent one.
 type Timeout = Duration where it >= 100ms, "must be at least 100ms"
 
 // Closes water valves when sensors report leaks.
 data Options {
-  file: cli.File,         // the house's valves and sensors, as JSON
-  timeout: Timeout = 5s,  // how long a valve has to answer each try, 100ms or more
-  tries: Attempts = 3,    // how many times each valve is sent its order
+  file: cli.File,           // the house's valves and sensors, as JSON
+  timeout: Timeout = 5s,    // how long a valve has to answer each try, 100ms or more
+  tries: Attempts = 3,      // how many times each valve is sent its order
+  check_sensors: Timeout?,  // report a sensor that's silent for this long, 100ms or more
 }
 
-Options is cli.Cli { file as "FILE" }
+Options is cli.Cli { file as "FILE", check_sensors as "--check-sensors TIME" }
 
 fn main() -> u8 {
   // The supervisor gets the tries and the timeout from the command line.
@@ -43,17 +45,19 @@ fn main() -> u8 {
   }
 
   policy = Policy { attempts: options.tries, timeout: options.timeout }
+  schedule = Schedule { sensors: options.check_sensors }
   (outcome, was_printed) = sockets.receive_signals([:int, :term, :hup], signals => {
-    output.print_during(() => watch.run(house, socket, signals, policy))
+    output.print_during(() => watch.run(house, socket, signals, policy, schedule))
   })
 
   exit_code(outcome, was_printed)
 }
 
 table exit_code(outcome: watch.Outcome, was_printed: Bool) -> u8 {
-  :alarm_raised | _     => 1
-  :no_alarm     | false => 3
-  :no_alarm     | true  => 0
+  :alarm_raised   | _     => 1
+  _               | false => 3
+  :trouble_stands | true  => 4
+  :no_alarm       | true  => 0
 }
 
 fn load_house() -> House {

@@ -5,6 +5,7 @@ import exec
 import net
 import sim
 import tasks
+import time
 import server/scenarios { HostProcess, run_command, wait, write_file }
 import ./devices {
   FakeValve, Manner, Recording, Valves, house_json, silent, start_supervisor, tell, with_valves,
@@ -408,6 +409,7 @@ test "it refuses to start with a bad option, a bad file or a port that's taken" 
     ("house.json --timeout 0s", "must be at least 100ms"),
     ("house.json --timeout 99ms", "must be at least 100ms"),
     ("house.json --timeout 99999us", "must be at least 100ms"),
+    ("house.json --check-sensors 99ms", "must be at least 100ms"),
     ("missing.json", "missing.json"),
     ("misspelled.json", "Did you mean sensors?"),
     ("spaced.json", "must be 1 to 64 letters"),
@@ -919,4 +921,109 @@ test "an alarm is seen even though the output's reader has gone" {
       expect written.utf8_lossy().count("laundry: ALARM") == 1
     })
   })
+}
+
+// The events, each after its time in milliseconds from the start.
+fn timeline(process: HostProcess) -> List<Text> {
+  times = process.stdout().lines().map(line => {
+    time.parse(line.cut(' ').0) else panic("a line begins with the time")
+  })
+
+  lines = events(process)
+  List.filled_by(lines.size, at => "{(times[at + 1] - times[0]).ms()} {lines[at]}")
+}
+
+fn troubles(process: HostProcess) -> List<Text> {
+  timeline(process).filter(line => line.contains(" TROUBLE: ") or line.contains(" OK: "))
+}
+
+// Sends each message at its time in milliseconds from the start, and returns at `until`.
+fn play(messages: [(Int, Text)], until: Int) {
+  start = Valves.start()
+  for (at, message) in messages {
+    wait(start + 1ms * at - Clock.monotonic())
+    tell(message)
+  }
+
+  wait(start + 1ms * until - Clock.monotonic())
+}
+
+fn stop_at_once(process: HostProcess) -> Int? {
+  process.signal(:term)
+  process.wait_for_exit(1ms)
+}
+
+test "a silent sensor is reported once, until its next `alive` or well-formed leak report" {
+  in_house(() => with_valves(options: "--check-sensors 1s", process => {
+    play(
+      [
+        (300, "alive washer"),
+        (600, "leak sink"),
+        (700, "leak tub now"),
+        (800, "alive tub flat"),
+        (5000, "alive tub"),
+        (5100, "leak washer"),
+        (5200, "alive sink"),
+      ],
+      until: 5900,
+    )
+    expect troubles(process) == [
+      "1000 TROUBLE: sensor tub is silent",
+      "1300 TROUBLE: sensor washer is silent",
+      "1600 TROUBLE: sensor sink is silent",
+      "5000 OK: sensor tub is heard again",
+      "5100 OK: sensor washer is heard again",
+      "5200 OK: sensor sink is heard again",
+    ]
+    expect process.stdout().contains("CLOSED the laundry valve")
+  }))
+}
+
+test "a trouble that stands at the end gives exit code 4, unless 1 or 3 applies" {
+  (messages, is_output_lost, code) = each<(List<Text>, Bool, Int)>(
+    ([], false, 4),
+    (["alive washer", "alive tub", "alive sink"], false, 0),
+    ([], true, 3),
+    (["leak attic"], false, 1),
+    (["leak attic"], true, 1),
+  )
+  in_house(() => with_valves(main: silent, options: "--check-sensors 1m", process => {
+    if is_output_lost { process.close_output() }
+    wait(61s)
+    for message in messages { tell(message) }
+    wait(30s)
+    expect stop_at_once(process) == code
+  }))
+}
+
+test "during a stop, no sensor's trouble begins or ends" {
+  in_house(() => with_valves(laundry: silent, options: "--check-sensors 1s", process => {
+    play([(500, "leak washer"), (500, "alive sink")], until: 1200)
+    process.signal(:term)
+    play(
+      [(1300, "alive tub"), (1400, "leak tub"), (1400, "alive sink low"), (1400, "alive attic")],
+      until: 1500,
+    )
+    expect process.wait_for_exit(1m) == 4
+    expect timeline(process).filter(line => not line.contains("laundry: ")) == [
+      "1000 TROUBLE: sensor tub is silent",
+      "1200 stopping, with 1 closure to see through",
+      "15500 stopped",
+    ]
+  }))
+}
+
+test "sensors that keep in touch are never called silent, however long the program freezes" (
+  freeze: Tenths,
+) {
+  with Udp = SlowHost { per_empty: 100ms * freeze } {
+    in_house(() => with_valves(options: "--check-sensors 1s", process => {
+      for _ in 0..20 {
+        for sensor in ["washer", "tub", "sink"] { tell("alive {sensor}") }
+        wait(990ms)
+      }
+
+      expect events(process).is_empty()
+    }))
+  }
 }

@@ -1,12 +1,12 @@
 // Prints from tasks of its own, so that a paused terminal, a full pipe or a reader that has gone
-// away never keeps a valve open. Alarms go to standard error too, in case that has happened.
+// away never keeps a valve open. Urgent lines go to standard error too, in case that has happened.
 
 import exec
 import io
 import net
 import tasks
 
-// Past this many waiting lines, only alarms are kept. Anyone can send a flood of messages.
+// Past this many waiting lines, only urgent ones are kept. Anyone can send a flood of messages.
 const max_waiting_lines = 10_000
 
 // How long the last lines may wait for a reader, once the work is done.
@@ -14,34 +14,35 @@ const exit_grace = 5s
 
 const changed = tasks.Notify.new()
 
-pub type Urgency = routine | alarm
+// A line is urgent if it's an alarm, or says that a trouble has begun or ended.
+pub type Urgency = routine | trouble | alarm
 
 pub shared port Output = Backlog {
   add,
   take_text,
-  take_alarms,
+  take_urgent,
   close,
   is_empty,
-  has_alarms,
+  has_urgent,
   is_closed,
 }
 
 pub type Backlog {
   lines: List<Text> = [],   // for standard output
-  alarms: List<Text> = [],  // for standard error
+  urgent: List<Text> = [],  // for standard error
   dropped: Int = 0,
   has_ended: Bool = false,
 }
 
 pub fn Backlog.add(edit self, line: Str, urgency: Urgency) {
-  // No waiting line is lost, and an alarm joins them however many there are.
+  // No waiting line is lost, and an urgent one joins them however many there are.
   claim (old @lines).is_prefix_of(@lines)
-  claim if urgency is :alarm { @lines == old @lines + ["{line}\n"] }
-  claim (old @alarms).is_prefix_of(@alarms)
-  claim if urgency is :alarm { @alarms == old @alarms + ["{line}\n"] }
+  claim if urgency is :alarm | :trouble { @lines == old @lines + ["{line}\n"] }
+  claim (old @urgent).is_prefix_of(@urgent)
+  claim if urgency is :alarm | :trouble { @urgent == old @urgent + ["{line}\n"] }
 
-  if urgency is :alarm { @alarms.push("{line}\n") }
-  if urgency is :alarm or @lines.size < max_waiting_lines {
+  if urgency is not :routine { @urgent.push("{line}\n") }
+  if urgency is not :routine or @lines.size < max_waiting_lines {
     @lines.push("{line}\n")
   } else {
     @dropped += 1
@@ -61,7 +62,7 @@ fn Backlog.take_text(edit self) -> Text {
   text
 }
 
-fn Backlog.take_alarms(edit self) -> Text { replace(edit @alarms, []).join("") }
+fn Backlog.take_urgent(edit self) -> Text { replace(edit @urgent, []).join("") }
 
 fn Backlog.close(edit self) {
   @has_ended = true
@@ -70,7 +71,7 @@ fn Backlog.close(edit self) {
 
 fn Backlog.is_empty(self) -> Bool { @lines.is_empty() }
 
-fn Backlog.has_alarms(self) -> Bool { not @alarms.is_empty() }
+fn Backlog.has_urgent(self) -> Bool { not @urgent.is_empty() }
 
 fn Backlog.is_closed(self) -> Bool { @has_ended }
 
@@ -86,7 +87,7 @@ pub fn print_during<R: Owned>(work: fn() -> R) -> (R, Bool) {
       outcome
     },
     () => tasks.cancel_when(
-      () => tasks.all(print_until_closed, copy_alarms_until_closed).0,
+      () => tasks.all(print_until_closed, copy_urgent_until_closed).0,
       () => {
         _ = changed.wait_until(() => Output.is_closed())
         _ = tasks.sleep(exit_grace)
@@ -107,11 +108,11 @@ fn print_until_closed() -> Bool {
 }
 
 // An ordinary write to standard error would block the whole program while nobody reads it. A
-// failure is ignored, since standard output and the exit code carry the same alarms.
-fn copy_alarms_until_closed() {
+// failure is ignored, since standard output and the exit code carry the same news.
+fn copy_urgent_until_closed() {
   :ok(stream) = Exec.standard_stream(:error) else return
-  while changed.wait_until(() => Output.is_closed() or Output.has_alarms()) {
-    if not Output.has_alarms() { return }
-    _ = Net.write(stream, Output.take_alarms())
+  while changed.wait_until(() => Output.is_closed() or Output.has_urgent()) {
+    if not Output.has_urgent() { return }
+    _ = Net.write(stream, Output.take_urgent())
   }
 }

@@ -9,3 +9,11 @@ test "a full backlog keeps alarms, and counts the other lines that it leaves out
   backlog.add("next", :routine)
   expect backlog.take_text() == "next\n"
 }
+
+test "a full backlog keeps a trouble's line, for both streams" {
+  var backlog = Backlog {}
+  for _ in 0..max_waiting_lines { backlog.add("chatter", :routine) }
+  backlog.add("TROUBLE", :trouble)
+  expect backlog.take_text().ends_with("chatter\nTROUBLE\n")
+  expect backlog.take_urgent() == "TROUBLE\n"
+}

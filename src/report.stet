@@ -1,5 +1,6 @@
 // What the homeowner is told: one line for each event.
 
+import ./health { Trouble }
 import ./output { Output, Urgency }
 import ./protocol { Order, Sensor }
 import ./supervisor { Decision, Zone }
@@ -32,6 +33,22 @@ pub fn send_failed(order: Order) { say("couldn't send to {describe(order)}") }
 
 pub fn socket_failed() {
   say("ALARM: the socket failed, and no sensor or valve can be heard", :alarm)
+}
+
+pub fn trouble_began(trouble: Trouble) {
+  what = match trouble {
+    :silent(sensor) => "sensor {sensor} is silent"
+  }
+
+  say("TROUBLE: {what}", :trouble)
+}
+
+pub fn trouble_ended(trouble: Trouble) {
+  what = match trouble {
+    :silent(sensor) => "sensor {sensor} is heard again"
+  }
+
+  say("OK: {what}", :trouble)
 }
 
 pub fn stopping(pending: Int) {

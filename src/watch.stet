@@ -6,6 +6,7 @@ import queue
 import sockets { SignalQueue }
 import system
 import tasks
+import ./health { Health, Schedule }
 import ./house { House }
 import ./output { Output }
 import ./protocol { Order }
@@ -18,7 +19,7 @@ const max_datagram_size = 65_535
 // This is about what a socket's buffer holds. Without a bound, a flood would hold up the deadlines.
 const max_datagrams_per_round = 4096
 
-pub type Outcome = no_alarm | alarm_raised
+pub type Outcome = no_alarm | trouble_stands | alarm_raised
 
 // A try whose sending has ended, and the time from which its timeout counts.
 data Receipt { order: Order, since: MonotonicTime }
@@ -33,6 +34,7 @@ fn receipts(take request: queue.Request<Receipt>) -> queue.Response<Receipt> {
 type Watcher {
   house: read House,
   supervisor: Supervisor,
+  health: Health,
   unsent: List<Order> = [],
   outcome: Outcome = :no_alarm,
 }
@@ -50,7 +52,13 @@ spec fn Watcher.has_noted_alarms(self, earlier: Watcher) -> Bool {
 
 // Runs until a signal has asked it to stop and every closure has ended. A signal is just another
 // event, and cancels nothing.
-pub fn run(house: House, socket: net.Socket, signals: SignalQueue, policy: Policy) -> Outcome {
+pub fn run(
+  house: House,
+  socket: net.Socket,
+  signals: SignalQueue,
+  policy: Policy,
+  schedule: Schedule,
+) -> Outcome {
   claim Watcher.run_until_stopped returned _
   claim (result is :alarm_raised) == has_raised_alarm()
   claim never uses Udp.send except [send]
@@ -59,7 +67,7 @@ pub fn run(house: House, socket: net.Socket, signals: SignalQueue, policy: Polic
   claim never uses Supervisor.check_deadline except [Watcher.check_deadlines]
 
   supervisor = Supervisor(policy, run: u64(Random.below(Int.max_value())))
-  var watcher = Watcher { house, supervisor }
+  var watcher = Watcher { house, supervisor, health: Health(house, schedule, Clock.monotonic()) }
   report.started(house.listen_host, house.listen_port.number())
   with Receipts = queue.Queue<Receipt>.new(system.no_limit) {
     queue.Queue<Order>.new(64).feed_workers(
@@ -76,7 +84,8 @@ pub fn run(house: House, socket: net.Socket, signals: SignalQueue, policy: Polic
   }
 
   report.stopped()
-  watcher.outcome
+  if watcher.outcome is :alarm_raised { return :alarm_raised }
+  if watcher.health.troubles.is_empty() { :no_alarm } else { :trouble_stands }
 }
 
 // An order that can't be sent uses up a try like one that's lost, so it too leads to the main.
@@ -158,11 +167,15 @@ fn Watcher.run_round(
   claim @has_noted_alarms(old self)
 
   @handle_next_event(socket, signals)
-  @catch_up(socket)
+  read_until = @catch_up(socket)
   hand_over_all(replace(edit @unsent, []), start_sending)
+
+  // This comes last, so that the round's orders don't wait for it.
+  @health.check_deadlines(read_until)
 }
 
-fn Watcher.catch_up(edit self, socket: net.Socket) {
+// Returns the time up to which messages have been read.
+fn Watcher.catch_up(edit self, socket: net.Socket) -> MonotonicTime {
   // A valve is judged only up to a time whose replies have been read.
   claim before Watcher.check_deadlines(_, now) {
     last Clock.monotonic returned now
@@ -178,6 +191,7 @@ fn Watcher.catch_up(edit self, socket: net.Socket) {
   now = Clock.monotonic()
   @handle_waiting_datagrams(socket)
   @check_deadlines(now)
+  now
 }
 
 fn hand_over_all(orders: [Order], start_sending: fn(take Order) -> Bool) {
@@ -212,13 +226,15 @@ fn Watcher.handle_next_event(edit self, socket: net.Socket, signals: SignalQueue
   }
 
   claim before SignalQueue.next(_, wait) {
-    any Clock.monotonic returned now { wait == (old @supervisor).next_deadline() - now }
+    any Clock.monotonic returned now {
+      wait == min((old @supervisor).next_deadline(), (old @health).next_deadline()) - now
+    }
   }
 
   claim if SignalQueue.next returned some(_) { @supervisor.is_stopping }
 
   var datagram = List<u8>()
-  time_left = @supervisor.next_deadline() - Clock.monotonic()
+  time_left = min(@supervisor.next_deadline(), @health.next_deadline()) - Clock.monotonic()
   (received, signal, _) = tasks.race(
     () => Udp.receive(socket, edit datagram, max_datagram_size),
     () => signals.next(wait: time_left),
@@ -254,6 +270,7 @@ fn Watcher.start_timers(edit self) {
 
 fn Watcher.request_stop(edit self) {
   @supervisor.request_stop()
+  @health.stop()
   report.stopping(@supervisor.pending_zones().size)
 }
 
@@ -292,6 +309,7 @@ fn Watcher.handle_datagram(edit self, datagram: [u8]) {
   message = protocol.parse(datagram) else return report.unreadable_message()
   match message {
     :leak(sensor) => {
+      if sensor is :named(name) { @health.hear_from(name) }
       zone = @house.zone_of(sensor)
       decision = @supervisor.report_leak(zone, sensor)
       if decision is :start(_) { report.leak(zone, sensor) }
@@ -301,7 +319,8 @@ fn Watcher.handle_datagram(edit self, datagram: [u8]) {
       some(zone) => report.confirmation(zone, order)
       none => report.stale_reply(order)
     }
-    :alive(_, _) | :ready(_) => {}
+    :alive(name, _) => @health.hear_from(name)
+    :ready(_) => {}
   }
 }
 
