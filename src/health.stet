@@ -2,14 +2,14 @@
 // closures, and never waits.
 
 import ./house { House }
-import ./protocol { Name }
+import ./protocol { Battery, Name }
 import ./report
 import ./sensor_checks { SensorChecks }
 
 // The TIME of each kind of check that was asked for.
 pub data Schedule { sensors: Duration? }
 
-pub type Trouble = silent(sensor: Text)
+pub type Trouble = silent(sensor: Text) | low_battery(sensor: Text) | unlisted(sensor: Text)
 
 // A kind of check is none if it wasn't asked for, or has been stopped.
 pub type Health { pub readonly sensors: SensorChecks?, pub readonly troubles: Set<Trouble> = Set() }
@@ -18,8 +18,19 @@ pub fn Health.new(house: House, schedule: Schedule, start: MonotonicTime) -> Hea
   Health { sensors: schedule.sensors.map(limit => SensorChecks(house.sensors(), limit, start)) }
 }
 
-// The sensor has sent a well-formed message of either kind.
-pub fn Health.hear_from(edit self, name: Name) {
+pub fn Health.note_alive(edit self, name: Name, battery: Battery) {
+  edit sensors = @sensors else return
+  if not sensors.hear(name, Clock.monotonic()) { return @begin(:unlisted(name)) }
+
+  @end(:silent(name))
+  match battery {
+    :low => @begin(:low_battery(name))
+    :good => @end(:low_battery(name))
+  }
+}
+
+// A well-formed leak report shows that its sensor works, but says nothing of its battery.
+pub fn Health.note_leak(edit self, name: Name) {
   edit sensors = @sensors else return
   if sensors.hear(name, Clock.monotonic()) { @end(:silent(name)) }
 }

@@ -923,14 +923,15 @@ test "an alarm is seen even though the output's reader has gone" {
   })
 }
 
-// The events, each after its time in milliseconds from the start.
+// The events, each after its time in milliseconds from the start. The simulated clock moves in
+// whole milliseconds, and makes up the digits after those.
 fn timeline(process: HostProcess) -> List<Text> {
   times = process.stdout().lines().map(line => {
     time.parse(line.cut(' ').0) else panic("a line begins with the time")
   })
 
   lines = events(process)
-  List.filled_by(lines.size, at => "{(times[at + 1] - times[0]).ms()} {lines[at]}")
+  List.filled_by(lines.size, at => "{times[at + 1].ms() - times[0].ms()} {lines[at]}")
 }
 
 fn troubles(process: HostProcess) -> List<Text> {
@@ -1026,4 +1027,91 @@ test "sensors that keep in touch are never called silent, however long the progr
       expect events(process).is_empty()
     }))
   }
+}
+
+const brisk = "--timeout 100ms --tries 2"
+
+test "a low battery, a misspelled name and a silence each print one line as they begin and end" {
+  in_house(() => with_valves(options: "{brisk} --check-sensors 500ms", process => {
+    play(
+      [
+        (200, "alive washer"),
+        (300, "alive sink low"),
+        (400, "alive wahser"),
+        (450, "alive wahser low"),
+        (600, "alive washer"),
+        (650, "alive tub flat"),
+        (700, "alive sink low"),
+        (800, "leak tub"),
+        (900, "alive sink"),
+        (1000, "alive washer"),
+      ],
+      until: 1100,
+    )
+    expect timeline(process) == [
+      "300 TROUBLE: sensor sink has a low battery",
+      "400 TROUBLE: sensor wahser isn't in the file",
+      "500 TROUBLE: sensor tub is silent",
+      "650 ignored a message that couldn't be read",
+      "800 OK: sensor tub is heard again",
+      "800 laundry: LEAK at tub",
+      "800 laundry: closing the laundry valve (order 1)",
+      "800 laundry: CLOSED the laundry valve (order 1)",
+      "900 OK: sensor sink has a good battery",
+    ]
+    expect stop_at_once(process) == 4
+  }))
+}
+
+// What a sensor may send.
+table Call | first: Text | last: Text {
+  alive    | "alive"     | ""
+  low      | "alive"     | " low"
+  flat     | "alive"     | " flat"
+  leak     | "leak"      | ""
+  garbled  | "leak"      | " now"
+}
+
+test "whatever sensors send, the troubles are those of a model that looks at every tenth of a second" (
+  script: [List<(Sensor, Call)>; 12],
+) {
+  var messages = List<(Int, Text)>(), expected = List<Text>(), standing = Set<Text>()
+  var last_heard = Map.of_pairs([(Sensor.washer, 0), (Sensor.tub, 0), (Sensor.sink, 0)])
+  for tenth, calls in script {
+    now = 100 * tenth + 50
+    for (sensor, call) in calls.first_items(2) {
+      messages.push((now, "{call.first} {sensor.name}{call.last}"))
+      name = "sensor {sensor.name}"
+      if not last_heard.has(sensor) {
+        if call is :alive | :low and standing.add(name) {
+          expected.push("{now} TROUBLE: {name} isn't in the file")
+        }
+      } else if call is :alive | :low | :leak {
+        last_heard[sensor] = now
+        if standing.swap_remove("{name} silent") {
+          expected.push("{now} OK: {name} is heard again")
+        }
+
+        if call is :low and standing.add("{name} low") {
+          expected.push("{now} TROUBLE: {name} has a low battery")
+        }
+
+        if call is :alive and standing.swap_remove("{name} low") {
+          expected.push("{now} OK: {name} has a good battery")
+        }
+      }
+    }
+
+    for sensor, heard in last_heard {
+      if heard + 230 < now + 100 and standing.add("sensor {sensor.name} silent") {
+        expected.push("{heard + 230} TROUBLE: sensor {sensor.name} is silent")
+      }
+    }
+  }
+
+  in_house(() => with_valves(options: "--check-sensors 230ms", process => {
+    play(messages, until: 1250)
+    expect stop_at_once(process) == if standing.is_empty() { 0 } else { 4 }
+    expect troubles(process).sorted() == expected.sorted()
+  }))
 }

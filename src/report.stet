@@ -38,6 +38,8 @@ pub fn socket_failed() {
 pub fn trouble_began(trouble: Trouble) {
   what = match trouble {
     :silent(sensor) => "sensor {sensor} is silent"
+    :low_battery(sensor) => "sensor {sensor} has a low battery"
+    :unlisted(sensor) => "sensor {sensor} isn't in the file"
   }
 
   say("TROUBLE: {what}", :trouble)
@@ -46,6 +48,8 @@ pub fn trouble_began(trouble: Trouble) {
 pub fn trouble_ended(trouble: Trouble) {
   what = match trouble {
     :silent(sensor) => "sensor {sensor} is heard again"
+    :low_battery(sensor) => "sensor {sensor} has a good battery"
+    :unlisted(_) => panic("an unlisted name is a trouble for the whole run")
   }
 
   say("OK: {what}", :trouble)

@@ -309,7 +309,7 @@ fn Watcher.handle_datagram(edit self, datagram: [u8]) {
   message = protocol.parse(datagram) else return report.unreadable_message()
   match message {
     :leak(sensor) => {
-      if sensor is :named(name) { @health.hear_from(name) }
+      if sensor is :named(name) { @health.note_leak(name) }
       zone = @house.zone_of(sensor)
       decision = @supervisor.report_leak(zone, sensor)
       if decision is :start(_) { report.leak(zone, sensor) }
@@ -319,7 +319,7 @@ fn Watcher.handle_datagram(edit self, datagram: [u8]) {
       some(zone) => report.confirmation(zone, order)
       none => report.stale_reply(order)
     }
-    :alive(name, _) => @health.hear_from(name)
+    :alive(name, battery) => @health.note_alive(name, battery)
     :ready(_) => {}
   }
 }
