@@ -24,17 +24,23 @@ pub table FakeValve | port: net.Port {
   kitchen           | 7403
 }
 
-// A valve ignores an order's first `misses` tries, and answers later ones once for each delay.
-pub data Manner { misses: Int = 0, delays: List<Duration> = [0s] }
+// A valve ignores an order's or a check's first `misses` tries, and answers later ones once for
+// each delay.
+pub data Manner {
+  misses: Int = 0,
+  delays: List<Duration> = [0s],
+  asleep_for: Duration = 0s,    // from the command's start
+  swaps_answers: Bool = false,  // `closed` to a check, and `ready` to an order
+}
 
 pub const prompt = Manner {}
 pub const silent = Manner { delays: [] }
 
-pub data Heard { valve: FakeValve, id: Text, at: MonotonicTime }
+pub data Heard { valve: FakeValve, is_check: Bool, id: Text, at: MonotonicTime }
 
-pub type Recording { orders: List<Heard> = [], started: MonotonicTime? = none }
+pub type Recording { messages: List<Heard> = [], started: MonotonicTime? = none }
 
-pub shared port Valves = Recording { note_start, start, record, heard_by }
+pub shared port Valves = Recording { note_start, start, record, heard_by, checks_of }
 
 pub fn Recording.new() -> Recording { Recording {} }
 
@@ -42,10 +48,15 @@ pub fn Recording.note_start(edit self, now: MonotonicTime) { @started = now }
 
 pub fn Recording.start(self) -> MonotonicTime { @started else panic("the command hasn't started") }
 
-pub fn Recording.record(edit self, take heard: Heard) { @orders.push(heard) }
+pub fn Recording.record(edit self, take heard: Heard) { @messages.push(heard) }
 
+// The orders that the valve got.
 pub fn Recording.heard_by(self, valve: FakeValve) -> List<Heard> {
-  @orders.filter(heard => heard.valve == valve)
+  @messages.filter(heard => heard.valve == valve and not heard.is_check)
+}
+
+pub fn Recording.checks_of(self, valve: FakeValve) -> List<Heard> {
+  @messages.filter(heard => heard.valve == valve and heard.is_check)
 }
 
 // Sends the supervisor a message, as a device would.
@@ -87,22 +98,28 @@ pub fn start_supervisor(options: Str = quick) -> HostProcess {
 
 fn play_valve(valve: FakeValve, manner: Manner) {
   socket = net.listen_udp("127.0.0.1", valve.port) catch _ { panic("a valve's port is taken") }
-  tasks.workers<Text>(
-    () => next_order_id(valve, socket),
-    id => {
-      Valves.record(Heard { valve, id, at: Clock.monotonic() })
-      if Valves.heard_by(valve).count(heard => heard.id == id) <= manner.misses { return }
+  tasks.workers<Heard>(
+    () => next_message(valve, socket),
+    heard => {
+      Valves.record(heard)
+      of_its_kind = if heard.is_check { Valves.checks_of(valve) } else { Valves.heard_by(valve) }
+      if of_its_kind.count(other => other.id == heard.id) <= manner.misses { return }
+      if heard.at < Valves.start() + manner.asleep_for { return }
+
+      word = if heard.is_check != manner.swaps_answers { "ready" } else { "closed" }
       tasks.each_index(manner.delays.size, index => {
-        if tasks.sleep(manner.delays[index]) is :woke { tell("closed {valve.name} {id}\n") }
+        if tasks.sleep(manner.delays[index]) is :woke { tell("{word} {valve.name} {heard.id}\n") }
       })
     },
   )
 }
 
-fn next_order_id(valve: FakeValve, socket: net.Socket) -> tasks.Next<Text> {
+fn next_message(valve: FakeValve, socket: net.Socket) -> tasks.Next<Heard> {
   var datagram = List<u8>()
   if Udp.receive(socket, edit datagram, 1000) is not :ok(_, _) { return :done }
   text = datagram.utf8_lossy()
-  id = text.strip_prefix("close {valve.name} ") else panic("a valve got another's order")
-  :ok(id.trim())
+  is_check = text.starts_with("check ")
+  id = text.strip_prefix("{if is_check { "check" } else { "close" }} {valve.name} ")
+    else panic("a valve got another's message")
+  :ok(Heard { valve, is_check, id: id.trim(), at: Clock.monotonic() })
 }

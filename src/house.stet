@@ -95,7 +95,7 @@ pub fn House.zone_of(self, sensor: Sensor) -> Zone {
 pub fn House.sensors(self) -> List<Text> { @zones.keys() }
 
 pub fn House.address_of(self, valve: Valve) -> settings.Peer {
-  @addresses.get(valve) else panic("orders go only to the main and to the branches in the file")
+  @addresses.get(valve) else panic("messages go only to the main and to the branches in the file")
 }
 
 fn House.add_valve(edit self, valve: Valve, address: Setting) {

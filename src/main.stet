@@ -17,10 +17,13 @@ data Options {
   file: cli.File,           // the house's valves and sensors, as JSON
   timeout: Timeout = 5s,    // how long a valve has to answer each try, 100ms or more
   tries: Attempts = 3,      // how many times each valve is sent its order
+  check_valves: Timeout?,   // check each valve this long after its last check, 100ms or more
   check_sensors: Timeout?,  // report a sensor that's silent for this long, 100ms or more
 }
 
-Options is cli.Cli { file as "FILE", check_sensors as "--check-sensors TIME" }
+Options is cli.Cli {
+  file as "FILE", check_valves as "--check-valves TIME", check_sensors as "--check-sensors TIME"
+}
 
 fn main() -> u8 {
   // The supervisor gets the tries and the timeout from the command line.
@@ -45,7 +48,7 @@ fn main() -> u8 {
   }
 
   policy = Policy { attempts: options.tries, timeout: options.timeout }
-  schedule = Schedule { sensors: options.check_sensors }
+  schedule = Schedule { valves: options.check_valves, sensors: options.check_sensors }
   (outcome, was_printed) = sockets.receive_signals([:int, :term, :hup], signals => {
     output.print_during(() => watch.run(house, socket, signals, policy, schedule))
   })

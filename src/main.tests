@@ -409,7 +409,9 @@ test "it refuses to start with a bad option, a bad file or a port that's taken" 
     ("house.json --timeout 0s", "must be at least 100ms"),
     ("house.json --timeout 99ms", "must be at least 100ms"),
     ("house.json --timeout 99999us", "must be at least 100ms"),
+    ("house.json --check-valves 99ms", "must be at least 100ms"),
     ("house.json --check-sensors 99ms", "must be at least 100ms"),
+    ("house.json --check-valves 60s --check-sensors 0s", "must be at least 100ms"),
     ("missing.json", "missing.json"),
     ("misspelled.json", "Did you mean sensors?"),
     ("spaced.json", "must be 1 to 64 letters"),
@@ -434,7 +436,8 @@ test "it refuses an address that can't work, and never listens" {
   )
   in_house(() => {
     write_file("house.json", house_json.replace(good, bad))
-    outcome = run_command("house.json")
+    outcome =
+      run_command(each("house.json", "house.json --check-valves 100ms --check-sensors 100ms"))
     expect outcome.exit_code == 2 and outcome.stdout == ""
     expect outcome.stderr.contains(bad) and outcome.stderr.contains(complaint)
     expect Udp.listen never called
@@ -1059,6 +1062,7 @@ test "a low battery, a misspelled name and a silence each print one line as they
       "800 laundry: CLOSED the laundry valve (order 1)",
       "900 OK: sensor sink has a good battery",
     ]
+    expect check_times() == [[], [], []]
     expect stop_at_once(process) == 4
   }))
 }
@@ -1113,5 +1117,86 @@ test "whatever sensors send, the troubles are those of a model that looks at eve
     play(messages, until: 1250)
     expect stop_at_once(process) == if standing.is_empty() { 0 } else { 4 }
     expect troubles(process).sorted() == expected.sorted()
+  }))
+}
+
+// When each valve got its checks, in milliseconds from the start.
+fn check_times() -> List<List<Int>> {
+  FakeValve.all.map(valve => Valves.checks_of(valve).map(heard => (heard.at - Valves.start()).ms()))
+}
+
+test "a valve that doesn't answer its check is in trouble until it answers a later one" {
+  in_house(
+    () => with_valves(
+      laundry: Manner { asleep_for: 900ms },
+      options: "{brisk} --check-valves 300ms",
+      process => {
+        play([], until: 1100)
+        expect check_times() == [[0, 300, 600, 900], [0, 100, 500, 600, 1000], [0, 300, 600, 900]]
+        ids = Valves.checks_of(:laundry).map(heard => heard.id)
+        expect ids[0] == ids[1] and ids[2] == ids[3]
+        expect Set.of(
+          FakeValve.all.flat_map(valve => Valves.checks_of(valve)).map(heard => heard.id)
+        ).size == 11
+        expect timeline(process) == [
+          "200 TROUBLE: the laundry valve doesn't answer",
+          "1000 OK: the laundry valve answers again",
+        ]
+        expect FakeValve.all.all(valve => Valves.heard_by(valve).is_empty())
+        expect stop_at_once(process) == 0
+      },
+    )
+  )
+}
+
+test "a stop while a valve is in trouble gives exit code 4" {
+  in_house(
+    () => with_valves(
+      laundry: Manner { asleep_for: 900ms },
+      options: "{brisk} --check-valves 300ms",
+      process => {
+        play([], until: 800)
+        expect stop_at_once(process) == 4
+      },
+    )
+  )
+}
+
+test "`closed` answers no check, and `ready` confirms no order" {
+  in_house(
+    () => with_valves(
+      laundry: Manner { swaps_answers: true },
+      options: "{brisk} --check-valves 10s",
+      process => {
+        play([(300, "leak washer")], until: 600)
+        expect order_times(:laundry, Valves.start()) == [300, 400]
+        expect order_times(:main, Valves.start()) == [500]
+        expect Valves.heard_by(:laundry)[0].id != Valves.checks_of(:laundry)[0].id
+        expect troubles(process) == ["200 TROUBLE: the laundry valve doesn't answer"]
+        expect process.stdout().count("ignored") == 2  // These are the two `closed`.
+        expect process.stdout().contains("CLOSED the main valve")
+        expect stop_at_once(process) == 4
+      },
+    )
+  )
+}
+
+test "a stop drops pending checks, whether or not it has a closure to see through" {
+  has_leak = each(false, true)
+  options = "{brisk} --check-valves 10s --check-sensors 250ms"
+  in_house(() => with_valves(silent, silent, silent, options, process => {
+    play(if has_leak { [(20, "leak sink")] } else { [] }, until: 50)
+    if has_leak {
+      process.signal(:term)
+      expect process.wait_for_exit(1s) == 1
+      expect order_times(:kitchen, Valves.start()) == [20, 120]
+      expect order_times(:main, Valves.start()) == [220, 320]
+      expect timeline(process).any(line => line.starts_with("420 kitchen: ALARM"))
+    } else {
+      expect stop_at_once(process) == 0
+    }
+
+    expect check_times() == [[0], [0], [0]]
+    expect troubles(process).is_empty()
   }))
 }

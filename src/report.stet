@@ -37,6 +37,7 @@ pub fn socket_failed() {
 
 pub fn trouble_began(trouble: Trouble) {
   what = match trouble {
+    :unanswering(valve) => "the {valve} valve doesn't answer"
     :silent(sensor) => "sensor {sensor} is silent"
     :low_battery(sensor) => "sensor {sensor} has a low battery"
     :unlisted(sensor) => "sensor {sensor} isn't in the file"
@@ -47,6 +48,7 @@ pub fn trouble_began(trouble: Trouble) {
 
 pub fn trouble_ended(trouble: Trouble) {
   what = match trouble {
+    :unanswering(valve) => "the {valve} valve answers again"
     :silent(sensor) => "sensor {sensor} is heard again"
     :low_battery(sensor) => "sensor {sensor} has a good battery"
     :unlisted(_) => panic("an unlisted name is a trouble for the whole run")

@@ -9,7 +9,7 @@ import tasks
 import ./health { Health, Schedule }
 import ./house { House }
 import ./output { Output }
-import ./protocol { Order }
+import ./protocol { Check, Order }
 import ./report
 import ./supervisor { Decision, Policy, Supervisor, Zone }
 
@@ -21,8 +21,10 @@ const max_datagrams_per_round = 4096
 
 pub type Outcome = no_alarm | trouble_stands | alarm_raised
 
+type Request = order(Order) | check(Check)
+
 // A try whose sending has ended, and the time from which its timeout counts.
-data Receipt { order: Order, since: MonotonicTime }
+data Receipt { request: Request, since: MonotonicTime }
 
 // The sending tasks leave these for the loop, which takes them all in each round.
 shared port Receipts = queue.Queue<Receipt> { handle }
@@ -30,6 +32,12 @@ shared port Receipts = queue.Queue<Receipt> { handle }
 fn receipts(take request: queue.Request<Receipt>) -> queue.Response<Receipt> {
   Receipts.handle(request)
 }
+
+// Checks have a queue and tasks of their own, so that no order waits behind one, and a stop can
+// drop them all.
+shared port Checks = queue.Queue<Check> { handle }
+
+fn checks(take request: queue.Request<Check>) -> queue.Response<Check> { Checks.handle(request) }
 
 type Watcher {
   house: read House,
@@ -61,18 +69,30 @@ pub fn run(
 ) -> Outcome {
   claim Watcher.run_until_stopped returned _
   claim (result is :alarm_raised) == has_raised_alarm()
-  claim never uses Udp.send except [send]
+  claim never uses Udp.send except [send, send_check]
   claim never uses Supervisor.report_leak except [Watcher.handle_datagram]
   claim never uses Supervisor.confirm except [Watcher.handle_datagram]
   claim never uses Supervisor.check_deadline except [Watcher.check_deadlines]
 
-  supervisor = Supervisor(policy, run: u64(Random.below(Int.max_value())))
-  var watcher = Watcher { house, supervisor, health: Health(house, schedule, Clock.monotonic()) }
+  run_number = u64(Random.below(Int.max_value()))
   report.started(house.listen_host, house.listen_port.number())
-  with Receipts = queue.Queue<Receipt>.new(system.no_limit) {
+  var watcher = Watcher {
+    house,
+    supervisor: Supervisor(policy, run: run_number),
+    // With a number of their own, checks never share an id with an order.
+    health: Health(house, schedule, policy, run: run_number + 1),
+  }
+
+  with Receipts = queue.Queue<Receipt>.new(system.no_limit),
+      Checks = queue.Queue<Check>.new(system.no_limit) {
     queue.Queue<Order>.new(64).feed_workers(
       max_tasks: tasks.unlimited,
-      start_sending => watcher.run_until_stopped(socket, signals, start_sending),
+      start_sending => {
+        _ = tasks.all(
+          () => watcher.run_until_stopped(socket, signals, start_sending),
+          () => send_checks(house, socket, policy.timeout),
+        )
+      },
       order => {
         claim send(order: order) called
 
@@ -99,7 +119,7 @@ fn send(house: House, socket: net.Socket, order: Order, timeout: Duration) {
   }
 
   // Without its receipt, a try would never time out.
-  claim leave_receipt(order: order) called
+  claim leave_receipt(request: :order(order)) called
 
   // A valve's time starts only once its order has left.
   claim before leave_receipt(_, since) {
@@ -110,15 +130,50 @@ fn send(house: House, socket: net.Socket, order: Order, timeout: Duration) {
   began = Clock.monotonic()
   outcome =
     tasks.limit_waits(timeout, () => Udp.send(socket, address.host, address.port, order.message()))
-  if outcome is :sent { return leave_receipt(order, Clock.monotonic()) }
+  if outcome is :sent { return leave_receipt(:order(order), Clock.monotonic()) }
 
   // The time that it hung counts, or a dead link would put off the main.
   report.send_failed(order)
-  leave_receipt(order, began)
+  leave_receipt(:order(order), began)
 }
 
-fn leave_receipt(order: Order, since: MonotonicTime) {
-  if not queue.try_put(receipts, Receipt { order, since }) {
+// Returns once the queue is closed, without waiting for a send that hangs.
+fn send_checks(house: House, socket: net.Socket, timeout: Duration) {
+  tasks.workers<Check>(
+    max_tasks: tasks.unlimited,
+    next: () => {
+      next = queue.pop(checks)
+      if next is :done { tasks.cancel_siblings() }
+      next
+    },
+    work: check => send_check(house, socket, check, timeout),
+  )
+}
+
+// A try is timed as an order's is, but one that can't be sent prints nothing.
+fn send_check(house: House, socket: net.Socket, check: Check, timeout: Duration) {
+  claim Udp.send.calls.size == 1
+  claim before Udp.send(_, host, port, bytes) {
+    house.addresses.get(check.valve) is some(own)
+      and host == own.host
+      and port == own.port
+      and bytes == check.message()
+  }
+
+  claim leave_receipt(request: :check(check)) called
+  claim before leave_receipt(_, since) {
+    Udp.send returned _ and after Udp.send returned :sent { Clock.monotonic returned since }
+  }
+
+  address = house.address_of(check.valve)
+  began = Clock.monotonic()
+  outcome =
+    tasks.limit_waits(timeout, () => Udp.send(socket, address.host, address.port, check.message()))
+  leave_receipt(:check(check), if outcome is :sent { Clock.monotonic() } else { began })
+}
+
+fn leave_receipt(request: Request, since: MonotonicTime) {
+  if not queue.try_put(receipts, Receipt { request, since }) {
     panic("the queue of receipts has no limit, and is never closed")
   }
 }
@@ -171,7 +226,9 @@ fn Watcher.run_round(
   hand_over_all(replace(edit @unsent, []), start_sending)
 
   // This comes last, so that the round's orders don't wait for it.
-  @health.check_deadlines(read_until)
+  for check in @health.check_deadlines(read_until) {
+    if not queue.try_put(checks, check) { panic("no check is decided on after a stop") }
+  }
 }
 
 // Returns the time up to which messages have been read.
@@ -265,12 +322,19 @@ fn Watcher.sleep_until_deadline(edit self) {
 }
 
 fn Watcher.start_timers(edit self) {
-  for receipt in queue.drain(receipts) { @supervisor.start_timer(receipt.order, receipt.since) }
+  for receipt in queue.drain(receipts) {
+    match receipt.request {
+      :order(order) => @supervisor.start_timer(order, receipt.since)
+      :check(check) => @health.start_timer(check, receipt.since)
+    }
+  }
 }
 
 fn Watcher.request_stop(edit self) {
   @supervisor.request_stop()
   @health.stop()
+  _ = queue.drain(checks)
+  queue.close(checks)
   report.stopping(@supervisor.pending_zones().size)
 }
 
@@ -320,7 +384,7 @@ fn Watcher.handle_datagram(edit self, datagram: [u8]) {
       none => report.stale_reply(order)
     }
     :alive(name, battery) => @health.note_alive(name, battery)
-    :ready(_) => {}
+    :ready(check) => @health.note_ready(check)
   }
 }
 
