@@ -592,36 +592,43 @@ test "two leaks keep their own timetables, whatever the valves do and whenever t
   kitchen: Quirk,
   gap: Tenths,
   stop_after: Tenths,
+  has_checks: Bool,
 ) {
-  in_house(() => with_valves(main_valve.manner(), laundry.manner(), kitchen.manner(), process => {
-    start = Clock.monotonic()
-    tell("leak washer")
-    wait(100ms * gap)
-    tell("leak sink")
-    wait(100ms * stop_after)
-    process.signal(:term)
-    code = process.wait_for_exit(7s)
+  options = "--timeout 1s"
+    + if has_checks { " --check-valves 100ms --check-sensors 100ms" } else { "" }
+  in_house(
+    () => with_valves(main_valve.manner(), laundry.manner(), kitchen.manner(), options, process => {
+      start = Clock.monotonic()
+      tell("leak washer")
+      wait(100ms * gap)
+      tell("leak sink")
+      wait(100ms * stop_after)
+      process.signal(:term)
+      code = process.wait_for_exit(7s)
 
-    var main_times = List<Int>(), expected_code = 0
-    leaks = [(FakeValve.laundry, laundry, 0), (FakeValve.kitchen, kitchen, 100 * gap)]
-    for (valve, quirk, leaked_at) in leaks {
-      expect order_times(valve, start) == quirk.order_times(leaked_at)
-      if not quirk.confirms { main_times += main_valve.order_times(leaked_at + 3000) }
-      if not quirk.confirms and not main_valve.confirms { expected_code = 1 }
+      // With checks, `tub` is silent by now unless the stop came within its 100 ms.
+      has_trouble = has_checks and gap + stop_after > 0
+      var main_times = List<Int>(), expected_code = 0
+      leaks = [(FakeValve.laundry, laundry, 0), (FakeValve.kitchen, kitchen, 100 * gap)]
+      for (valve, quirk, leaked_at) in leaks {
+        expect order_times(valve, start) == quirk.order_times(leaked_at)
+        if not quirk.confirms { main_times += main_valve.order_times(leaked_at + 3000) }
+        if not quirk.confirms and not main_valve.confirms { expected_code = 1 }
 
-      endings = [
-        ("CLOSED the {valve.name} valve", quirk.confirms),
-        ("CLOSED the main valve", not quirk.confirms and main_valve.confirms),
-        ("ALARM", not quirk.confirms and not main_valve.confirms),
-      ]
-      for (ending, is_due) in endings {
-        expect process.stdout().count("{valve.name}: {ending}") == if is_due { 1 } else { 0 }
+        endings = [
+          ("CLOSED the {valve.name} valve", quirk.confirms),
+          ("CLOSED the main valve", not quirk.confirms and main_valve.confirms),
+          ("ALARM", not quirk.confirms and not main_valve.confirms),
+        ]
+        for (ending, is_due) in endings {
+          expect process.stdout().count("{valve.name}: {ending}") == if is_due { 1 } else { 0 }
+        }
       }
-    }
 
-    expect order_times(:main, start) == main_times.sorted()
-    expect code == expected_code
-  }))
+      expect order_times(:main, start) == main_times.sorted()
+      expect code == if has_trouble and expected_code == 0 { 4 } else { expected_code }
+    })
+  )
 }
 
 test "with every sensor wet, a stop ends within one closure's time, whatever the valves do" (
@@ -720,9 +727,14 @@ test "more hanging orders than the queue holds delay no other" with Udp = Stalle
   })
 }
 
-// A machine that takes a while to send each order, and does nothing else while it reads "noise", or
-// just after it has found the socket empty.
-data SlowHost { per_order: Duration = 0s, per_noise: Duration = 0s, per_empty: Duration = 0s }
+// A machine that takes a while to send each order or check, and does nothing else while it reads
+// "noise", or just after it has found the socket empty.
+data SlowHost {
+  per_order: Duration = 0s,
+  per_check: Duration = 0s,
+  per_noise: Duration = 0s,
+  per_empty: Duration = 0s,
+}
 
 SlowHost is Udp {
   forward listen,
@@ -738,6 +750,7 @@ SlowHost is Udp {
 
   fn send(self, socket: net.Socket, to: Host, port: net.Port, bytes: [u8]) -> Udp.send {
     if bytes.starts_with("close ") { _ = tasks.sleep(@per_order) }
+    if bytes.starts_with("check ") { _ = tasks.sleep(@per_check) }
     Udp.send(socket, to, port, bytes)
   }
 
@@ -1198,5 +1211,146 @@ test "a stop drops pending checks, whether or not it has a closure to see throug
 
     expect check_times() == [[0], [0], [0]]
     expect troubles(process).is_empty()
+  }))
+}
+
+test "each valve's checks keep their own timetable, whatever the valves do and whatever leaks" (
+  quirks: [Quirk; 3],  // by valve
+  rest: Tenths,
+  leak_after: Tenths,
+) {
+  interval = 100 * (rest + 1)
+  options = "--timeout 1s --check-valves {interval}ms"
+  in_house(
+    () => with_valves(
+      quirks[0].manner(),
+      quirks[1].manner(),
+      quirks[2].manner(),
+      options,
+      process => {
+        play([(100 * leak_after + 10, "leak washer")], until: 12_050)
+        process.signal(:term)
+        expect process.wait_for_exit(7s) is not none
+
+        var lines = List<Text>()
+        for valve in FakeValve.all {
+          quirk = quirks[Int(valve)]
+          length = if quirk.confirms and quirk.delay is some(delay) {
+            1000 * quirk.misses + delay.ms()
+          } else {
+            3000
+          }
+
+          var times = List<Int>(), began = 0
+          while began < 12_050 {
+            times += quirk.order_times(began)
+            began += length + interval
+          }
+
+          expect check_times()[Int(valve)] == times.filter(at => at < 12_050)
+          if not quirk.confirms {
+            lines.push("3000 TROUBLE: the {valve.name} valve doesn't answer")
+          }
+        }
+
+        expect troubles(process).sorted() == lines.sorted()
+      },
+    )
+  )
+}
+
+test "a check that can't be sent uses up a try, and prints nothing" {
+  in_house(() => with_valves(options: "{brisk} --check-valves 1s", process => {
+    play([], until: 500)
+    failure = each<Udp.send>(:refused, :closed, :malformed)
+    for _ in 0..6 { Udp.send.answer_next(failure) }
+    play([], until: 2500)
+    expect check_times() == [[0, 2200], [0, 2200], [0, 2200]]
+    expect timeline(process).map(line => "{line.cut(':').0}")
+      == List<Text>.filled(3, "1200 TROUBLE") + List<Text>.filled(3, "2200 OK")
+  }))
+}
+
+test "a check that hangs as it's sent delays no order and no other check"
+    with Udp = StalledLink {} {
+  in_house(() => with_valves(options: "--timeout 1s --check-valves 1500ms", process => {
+    play([(500, "leak sink")], until: 3100)
+    expect order_times(:kitchen, Valves.start()) == [500]
+    expect check_times() == [[0, 1500, 3000], [], [0, 1500, 3000]]
+    expect troubles(process) == ["3000 TROUBLE: the laundry valve doesn't answer"]
+  }))
+}
+
+test "a check that's still on its way out at a stop is neither waited for nor sent" {
+  has_leak = each(false, true)
+  with Udp = SlowHost { per_check: 900ms } {
+    in_house(
+      () => with_valves(laundry: silent, options: "--timeout 1s --check-valves 1s", process => {
+        play(if has_leak { [(100, "leak washer")] } else { [] }, until: 500)
+        process.signal(:term)
+        expect process.wait_for_exit(if has_leak { 2601ms } else { 1ms }) == 0
+        wait(1s)
+        expect check_times() == [[], [], []]
+      })
+    )
+  }
+}
+
+test "during a stop, an answer doesn't end a valve's trouble" {
+  options = "--timeout 1s --tries 1 --check-valves 100ms"
+  in_house(() => with_valves(laundry: silent, options: options, process => {
+    play([(1200, "leak washer")], until: 1300)
+    process.signal(:term)
+    play([(1400, "ready laundry {Valves.checks_of(:laundry)[1].id}")], until: 1500)
+    expect process.wait_for_exit(1s) == 4
+    expect troubles(process) == ["1000 TROUBLE: the laundry valve doesn't answer"]
+  }))
+}
+
+test "valves that answer in time are never in trouble, however slow the machine is" (
+  lag: Lag,
+  freeze: Tenths,
+) {
+  manner = Manner { delays: [990ms] }
+  options = "--timeout 1s --tries 1 --check-valves 100ms"
+  with Udp = each(SlowHost { per_check: 100ms * lag }, SlowHost { per_empty: 100ms * freeze }) {
+    in_house(() => with_valves(manner, manner, manner, options, process => {
+      wait(10s + 500ms * freeze)
+      expect events(process).is_empty()
+      expect check_times().all(times => times.size >= 2)
+    }))
+  }
+}
+
+test "the longest TIME never comes round" {
+  longest = "300000000h"
+  in_house(
+    () => with_valves(options: "--check-valves {longest} --check-sensors {longest}", process => {
+      play([(100, "alive tub")], until: 60_000)
+      expect check_times() == [[0], [0], [0]] and events(process).is_empty()
+      expect stop_at_once(process) == 0
+    })
+  )
+}
+
+test "in any order of tasks, a leak is seen through while every device is being checked" {
+  options = "--timeout 1s --check-valves 100ms --check-sensors 100ms"
+  in_house(() => with_valves(laundry: silent, options: options, process => {
+    play([], until: 100)
+    simulate(only: [], () => {
+      _ = tasks.map(
+        ["alive attic", "leak washer", "alive tub low", "leak sink"],
+        text => tell(text),
+      )
+      wait(100ms)
+      process.signal(:term)
+      expect process.wait_for_exit(1m) == 4
+    })
+
+    expect Valves.heard_by(:laundry).size == 3
+    expect process.stdout().count("laundry: CLOSED the main valve") == 1
+    expect process.stdout().count("kitchen: CLOSED the kitchen valve") == 1
+    during_stop = process.stdout().cut_text("stopping").1 else panic("it has stopped")
+    expect not during_stop.contains("TROUBLE") and not during_stop.contains("OK")
   }))
 }
