@@ -60,8 +60,8 @@ def write_house(branch_count):
 
 
 @contextlib.contextmanager
-def program(timeout, stdout, stderr):
-    command = [os.environ["PROGRAM"], "house.json", "--timeout", timeout]
+def program(timeout, stdout, stderr, options=()):
+    command = [os.environ["PROGRAM"], "house.json", "--timeout", timeout, *options]
     with subprocess.Popen(command, stdout=stdout, stderr=stderr, text=True) as process:
         try:
             yield process
@@ -70,9 +70,9 @@ def program(timeout, stdout, stderr):
 
 
 @contextlib.contextmanager
-def house(branch_count, timeout):
+def house(branch_count, timeout, *options, stderr=None):
     main, branches = write_house(branch_count)
-    with program(timeout, subprocess.PIPE, None) as process:
+    with program(timeout, subprocess.PIPE, stderr, options) as process:
         assert "watching for leaks" in process.stdout.readline()
         yield process, main, branches
 
@@ -210,6 +210,55 @@ def a_thousand_closures_can_be_pending():
         assert process.wait(PATIENCE) == 0
 
 
+def next_answer(valve):
+    """Waits for a check, and returns the message that would answer it."""
+    verb, name, check_id = valve.recv(1000).decode().split()
+    assert verb == "check"
+    return f"ready {name} {check_id}"
+
+
+def troubles_go_to_both_streams_and_wait_for_a_slow_reader():
+    with house(2, "5s", "--check-sensors", "1h", stderr=subprocess.PIPE) as (process, _, branches):
+        overfill_output(branches)
+        lines = []
+        for message in ("alive s0 low", "alive s0", "alive attic"):
+            tell(branches, message)
+            lines.append(process.stderr.readline())
+        assert [line.split(" ", 1)[1] for line in lines] == [
+            "TROUBLE: sensor s0 has a low battery\n",
+            "OK: sensor s0 has a good battery\n",
+            "TROUBLE: sensor attic isn't in the file\n",
+        ], lines
+        process.terminate()
+        output, _ = process.communicate(timeout=PATIENCE)
+        assert process.returncode == 4 and "more left out" in output
+        assert "".join(lines) in output
+
+
+def messages_that_wait_through_a_freeze_count():
+    options = ("--tries", "1", "--check-valves", "1h", "--check-sensors", "3s")
+    with house(2, "3s", *options, stderr=subprocess.PIPE) as (process, main, branches):
+        answers = [next_answer(valve) for valve in (main, branches, branches)]
+        process.send_signal(signal.SIGSTOP)
+        for message in ["noise"] * 200 + answers + ["alive s0"]:
+            tell(branches, message)
+        time.sleep(3.2)
+        process.send_signal(signal.SIGCONT)
+        assert "TROUBLE: sensor s1 is silent" in process.stderr.readline()
+        process.terminate()
+        output, _ = process.communicate(timeout=PATIENCE)
+        assert process.returncode == 4 and output.count("TROUBLE") == 1, output
+
+
+def a_thousand_dead_branches_are_each_reported_once():
+    options = ("--check-valves", "100ms", "--check-sensors", "100ms")
+    with house(1000, "100ms", *options, stderr=subprocess.DEVNULL) as (process, _, _):
+        lines = {process.stdout.readline().split(" ", 1)[1] for _ in range(2001)}
+        assert len(lines) == 2001 and all(line.startswith("TROUBLE") for line in lines)
+        process.terminate()
+        assert "TROUBLE" not in process.stdout.read() and process.wait(PATIENCE) == 4
+
+
 a_stop_waits_for_the_main()
 a_leak_that_arrives_with_the_stop_is_not_lost()
 the_largest_garbled_report_closes_the_main()
@@ -219,3 +268,6 @@ a_thousand_closures_can_be_pending()
 a_flood_and_unread_output_hold_nothing_up()
 an_alarm_waits_for_a_slow_reader()
 output_that_is_never_read_is_reported_as_lost()
+troubles_go_to_both_streams_and_wait_for_a_slow_reader()
+messages_that_wait_through_a_freeze_count()
+a_thousand_dead_branches_are_each_reported_once()
