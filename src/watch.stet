@@ -234,10 +234,8 @@ fn Watcher.run_round(
 // Returns the time up to which messages have been read.
 fn Watcher.catch_up(edit self, socket: net.Socket) -> MonotonicTime {
   // A valve is judged only up to a time whose replies have been read.
-  claim before Watcher.check_deadlines(_, now) {
-    last Clock.monotonic returned now
-      and after Clock.monotonic returned _ { Watcher.handle_waiting_datagrams returned _ }
-  }
+  claim before Watcher.check_deadlines(_, now) { Watcher.handle_waiting_datagrams returned now }
+  claim Watcher.handle_waiting_datagrams returned result
 
   claim @has_queued_decisions(old self)
   claim @has_noted_alarms(old self)
@@ -245,8 +243,7 @@ fn Watcher.catch_up(edit self, socket: net.Socket) -> MonotonicTime {
   @start_timers()
 
   // Replies come before deadlines, so that a valve isn't blamed when this program was slow.
-  now = Clock.monotonic()
-  @handle_waiting_datagrams(socket)
+  now = @handle_waiting_datagrams(socket)
   @check_deadlines(now)
   now
 }
@@ -338,18 +335,26 @@ fn Watcher.request_stop(edit self) {
   report.stopping(@supervisor.pending_zones().size)
 }
 
-fn Watcher.handle_waiting_datagrams(edit self, socket: net.Socket) {
+// Returns a time from before it began to read. What had arrived by then has been handled.
+fn Watcher.handle_waiting_datagrams(edit self, socket: net.Socket) -> MonotonicTime {
+  claim Udp.receive_now called
+  claim before Udp.receive_now(_, _, _) { Clock.monotonic called }
+  claim result == Clock.monotonic.calls[0].result
+
   claim @has_queued_decisions(old self)
   claim @has_noted_alarms(old self)
   claim after Udp.receive_now(_, received, _) returned :ok(_, _) {
     Watcher.handle_datagram(_, received) called
   }
 
+  began = Clock.monotonic()
   for _ in 0..max_datagrams_per_round {
     var datagram = List<u8>()
-    if Udp.receive_now(socket, edit datagram, max_datagram_size) is not :ok(_, _) { return }
+    if Udp.receive_now(socket, edit datagram, max_datagram_size) is not :ok(_, _) { break }
     @handle_datagram(datagram)
   }
+
+  began
 }
 
 fn Watcher.handle_datagram(edit self, datagram: [u8]) {
