@@ -23,9 +23,53 @@ pub type Health {
   pub readonly sensors: SensorChecks?,
   pub readonly troubles: Set<Trouble> = Set(),
 }
+  // A sensor that's checked is either being timed or has been reported, and never both.
+  claim if @sensors is some(sensors) {
+    every name, deadline in sensors.deadlines { (deadline is none) == @troubles.has(:silent(name)) }
+  }
+  // After a stop, no trouble begins or ends.
+  claim every method {
+    if (old self).is_off() { identical(self, old self) }
+  }
+  // A name that isn't in the file stays a trouble.
+  claim every method {
+    every name: Text {
+      not (old @troubles).has(:unlisted(name)) or @troubles.has(:unlisted(name))
+    }
+  }
+
+pub spec fn Health.is_off(self) -> Bool { @valves is none and @sensors is none }
+
+spec fn Health.lists(self, name: Text) -> Bool {
+  @sensors is some(sensors) and sensors.deadlines.has(name)
+}
+
+// The sensor's whole time has started again, from a moment in the current call.
+spec fn Health.has_just_heard(self, name: Text) -> Bool {
+  @sensors is some(sensors)
+    and any Clock.monotonic returned now {
+      sensors.deadlines.get(name) == some(some(now + sensors.limit))
+    }
+}
+
+spec fn Health.is_overdue(self, name: Text, now: MonotonicTime) -> Bool {
+  @sensors is some(sensors) and sensors.is_overdue(name, now)
+}
+
+spec fn Health.is_out_of_tries(self, valve: Valve, now: MonotonicTime) -> Bool {
+  @valves is some(valves) and valves.is_out_of_tries(valve, now)
+}
 
 // `run` begins each check's id.
 pub fn Health.new(house: House, schedule: Schedule, policy: Policy, run: u64) -> Health {
+  claim result.troubles.is_empty()
+  claim result.valves?.interval == schedule.valves and result.sensors?.limit == schedule.sensors
+  claim if result.valves is some(valves) {
+    valves.policy == policy
+      and valves.run == run
+      and every valve, _ in house.addresses { valves.stages.has(valve) }
+  }
+
   start = Clock.monotonic()
   Health {
     valves: schedule.valves.map(
@@ -36,25 +80,50 @@ pub fn Health.new(house: House, schedule: Schedule, policy: Policy, run: u64) ->
 }
 
 pub fn Health.note_alive(edit self, name: Name, battery: Battery) {
-  edit sensors = @sensors else return
-  if not sensors.hear(name, Clock.monotonic()) { return @begin(:unlisted(name)) }
+  claim if (old self).lists(name) { @has_just_heard(name) }
+  claim every trouble: Trouble {
+    @troubles.has(trouble) == match trouble {
+      :silent(sensor) if sensor == name and (old self).lists(name) => false
+      :low_battery(sensor) if sensor == name and (old self).lists(name) => battery is :low
+      :unlisted(sensor)
+        if sensor == name and old @sensors is not none and not (old self).lists(name) => true
+      else => (old @troubles).has(trouble)
+    }
+  }
 
-  @end(:silent(name))
+  edit sensors = @sensors else return
+  if not sensors.hear(name, Clock.monotonic()) { return begin(edit @troubles, :unlisted(name)) }
+
+  end(edit @troubles, :silent(name))
   match battery {
-    :low => @begin(:low_battery(name))
-    :good => @end(:low_battery(name))
+    :low => begin(edit @troubles, :low_battery(name))
+    :good => end(edit @troubles, :low_battery(name))
   }
 }
 
 // A well-formed leak report shows that its sensor works, but says nothing of its battery.
 pub fn Health.note_leak(edit self, name: Name) {
+  claim if (old self).lists(name) { @has_just_heard(name) }
+  claim every trouble: Trouble {
+    @troubles.has(trouble)
+      == ((old @troubles).has(trouble)
+        and not (trouble == :silent(name) and (old self).lists(name)))
+  }
+
   edit sensors = @sensors else return
-  if sensors.hear(name, Clock.monotonic()) { @end(:silent(name)) }
+  if sensors.hear(name, Clock.monotonic()) { end(edit @troubles, :silent(name)) }
 }
 
 pub fn Health.note_ready(edit self, check: Check) {
+  claim if old @valves is not none { ValveChecks.answer(check: check) called }
+  claim every trouble: Trouble {
+    @troubles.has(trouble)
+      == ((old @troubles).has(trouble)
+        and not (trouble == :unanswering(check.valve) and ValveChecks.answer returned true))
+  }
+
   edit valves = @valves else return
-  if valves.answer(check, Clock.monotonic()) { @end(:unanswering(check.valve)) }
+  if valves.answer(check, Clock.monotonic()) { end(edit @troubles, :unanswering(check.valve)) }
 }
 
 pub fn Health.start_timer(edit self, check: Check, since: MonotonicTime) {
@@ -63,6 +132,17 @@ pub fn Health.start_timer(edit self, check: Check, since: MonotonicTime) {
 
 // Returns the checks to send. The caller has read every message that had arrived by `now`.
 pub fn Health.check_deadlines(edit self, now: MonotonicTime) -> List<Check> {
+  claim every trouble: Trouble {
+    @troubles.has(trouble)
+      == ((old @troubles).has(trouble) or match trouble {
+        :silent(name) => (old self).is_overdue(name, now)
+        :unanswering(valve) => (old self).is_out_of_tries(valve, now)
+        :low_battery(_) | :unlisted(_) => false
+      })
+  }
+
+  claim if old @valves is none { result.is_empty() }
+
   @check_sensors(now)
   @check_valves(now)
 }
@@ -76,34 +156,70 @@ pub fn Health.next_deadline(self) -> MonotonicTime {
 
 // The troubles that stand now do so to the end.
 pub fn Health.stop(edit self) {
+  claim @is_off() and identical(@troubles, old @troubles)
+
   @valves = none
   @sensors = none
 }
 
 fn Health.check_sensors(edit self, now: MonotonicTime) {
+  claim identical(@valves, old @valves)
+  claim every trouble: Trouble {
+    @troubles.has(trouble)
+      == ((old @troubles).has(trouble)
+        or (trouble is :silent(name) and (old self).is_overdue(name, now)))
+  }
+
   edit sensors = @sensors else return
-  for name in sensors.take_overdue(now) { @begin(:silent(name)) }
+  names = sensors.take_overdue(now)
+  for done, name in names {
+    invariant every trouble: Trouble {
+      @troubles.has(trouble)
+        == ((old @troubles).has(trouble) or (trouble is :silent(own) and names[..done].has(own)))
+    }
+
+    begin(edit @troubles, :silent(name))
+  }
 }
 
 fn Health.check_valves(edit self, now: MonotonicTime) -> List<Check> {
-  edit valves = @valves else return []
-  var to_send = List<Check>(), given_up = List<Valve>()
-  for valve in valves.overdue(now) {
-    match valves.advance(valve, now) {
-      some(:send(check)) => to_send.push(check)
-      some(:give_up) => given_up.push(valve)
-      none => {}
+  claim every trouble: Trouble {
+    @troubles.has(trouble)
+      == ((old @troubles).has(trouble)
+        or (trouble is :unanswering(valve) and (old self).is_out_of_tries(valve, now)))
+  }
+
+  claim every valve: Valve {
+    if old @valves is some(was) and was.is_overdue(valve, now) {
+      was.is_out_of_tries(valve, now) or any check in result { check.valve == valve }
     }
   }
 
-  for valve in given_up { @begin(:unanswering(valve)) }
+  edit valves = @valves else return []
+  (to_send, given_up) = valves.advance_all(now)
+  for done, valve in given_up {
+    invariant every trouble: Trouble {
+      @troubles.has(trouble)
+        == ((old @troubles).has(trouble)
+          or (trouble is :unanswering(own) and given_up[..done].has(own)))
+    }
+
+    begin(edit @troubles, :unanswering(valve))
+  }
+
   to_send
 }
 
-fn Health.begin(edit self, trouble: Trouble) {
-  if @troubles.add(trouble) { report.trouble_began(trouble) }
+fn begin(edit troubles: Set<Trouble>, trouble: Trouble) {
+  claim (report.trouble_began(trouble) called) == not (old troubles).has(trouble)
+
+  if troubles.add(trouble) { report.trouble_began(trouble) }
 }
 
-fn Health.end(edit self, trouble: Trouble) {
-  if @troubles.swap_remove(trouble) { report.trouble_ended(trouble) }
+fn end(edit troubles: Set<Trouble>, trouble: Trouble) {
+  proved require trouble is not :unlisted(_)
+
+  claim (report.trouble_ended(trouble) called) == (old troubles).has(trouble)
+
+  if troubles.swap_remove(trouble) { report.trouble_ended(trouble) }
 }

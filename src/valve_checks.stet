@@ -1,5 +1,5 @@
 // Decides when each valve is checked, and when a check has run out of tries. It uses no ports: the
-// caller passes in the time, and carries out the Step that comes back.
+// caller passes in the time, and sends the checks that come back.
 
 import ./protocol { Check, Valve }
 import ./supervisor { Attempts, Policy }
@@ -24,7 +24,7 @@ pub fn Stage.deadline(self) -> MonotonicTime? {
   }
 }
 
-pub type Step = send(Check) | give_up
+type Step = send(Check) | give_up
 
 pub type ValveChecks {
   pub readonly policy: Policy,
@@ -52,6 +52,13 @@ spec fn ValveChecks.differs_only_at(self, earlier: ValveChecks, valve: Valve) ->
 
 pub spec fn ValveChecks.is_overdue(self, valve: Valve, now: MonotonicTime) -> Bool {
   @stages.get(valve) is some(:resting(until) | :waiting(_, _, until)) and now >= until
+}
+
+// The valve has had every try of a check, and the last one's time has run out.
+pub spec fn ValveChecks.is_out_of_tries(self, valve: Valve, now: MonotonicTime) -> Bool {
+  @stages.get(valve) is some(:waiting(_, attempt, until))
+    and attempt >= @policy.attempts
+    and now >= until
 }
 
 pub fn ValveChecks.new(
@@ -102,7 +109,51 @@ pub fn ValveChecks.answer(edit self, check: Check, now: MonotonicTime) -> Bool {
   true
 }
 
-pub fn ValveChecks.overdue(self, now: MonotonicTime) -> List<Valve> {
+// Returns the checks to send, and the valves that have run out of tries.
+pub fn ValveChecks.advance_all(edit self, now: MonotonicTime) -> (List<Check>, List<Valve>) {
+  claim every valve: Valve {
+    result.1.has(valve) == (old self).is_out_of_tries(valve, now)
+  }
+
+  // Any other valve whose time has come is sent a check, and the rest are left alone.
+  claim every valve: Valve {
+    if (old self).is_overdue(valve, now) {
+      result.1.has(valve) or any check in result.0 { check.valve == valve }
+    } else {
+      @stages.get(valve) == (old @stages).get(valve)
+    }
+  }
+
+  claim every check in result.0 { check.run == @run }
+
+  var to_send = List<Check>(), given_up = List<Valve>()
+  due = @overdue(now)
+  for done, valve in due {
+    invariant every other: Valve {
+      due[..done].has(other) or @stages.get(other) == (old @stages).get(other)
+    }
+
+    invariant every other in due[..done] { @stages.get(other) is not some(:waiting(_, _, _)) }
+    invariant every other in given_up { (old self).is_out_of_tries(other, now) }
+    invariant every other in due[..done] {
+      if (old self).is_out_of_tries(other, now) {
+        given_up.has(other)
+      } else {
+        any check in to_send { check.valve == other }
+      }
+    }
+
+    match @advance(valve, now) {
+      some(:send(check)) => to_send.push(check)
+      some(:give_up) => given_up.push(valve)
+      none => {}
+    }
+  }
+
+  (to_send, given_up)
+}
+
+fn ValveChecks.overdue(self, now: MonotonicTime) -> List<Valve> {
   claim every valve: Valve { result.has(valve) == @is_overdue(valve, now) }
 
   var valves = List<Valve>()
@@ -114,8 +165,9 @@ pub fn ValveChecks.overdue(self, now: MonotonicTime) -> List<Valve> {
 }
 
 // Moves the valve on, if its rest or its try has run out.
-pub fn ValveChecks.advance(edit self, valve: Valve, now: MonotonicTime) -> Step? {
+fn ValveChecks.advance(edit self, valve: Valve, now: MonotonicTime) -> Step? {
   claim (result is not none) == (old self).is_overdue(valve, now)
+  claim (result is some(:give_up)) == (old self).is_out_of_tries(valve, now)
   claim if result is none { identical(self, old self) }
   claim @differs_only_at(old self, valve)
 
@@ -128,10 +180,8 @@ pub fn ValveChecks.advance(edit self, valve: Valve, now: MonotonicTime) -> Step?
         and @stages.get(valve) == :sending(check, attempt + 1)
       else => false
     }
-    // A valve is given up on only after its last try, and is checked again even then.
-    some(:give_up) => (old @stages).get(valve) is some(:waiting(_, attempt, _))
-      and attempt >= @policy.attempts
-      and @stages.get(valve) == :resting(now + @interval)
+    // A valve that's given up on is still checked again.
+    some(:give_up) => @stages.get(valve) == :resting(now + @interval)
     none => true
   }
 
