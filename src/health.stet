@@ -2,6 +2,7 @@
 // closures, and never waits.
 
 import ./house { House }
+import ./output { Output }
 import ./protocol { Battery, Check, Name, Valve }
 import ./report
 import ./sensor_checks { SensorChecks }
@@ -68,6 +69,10 @@ pub fn Health.new(house: House, schedule: Schedule, policy: Policy, run: u64) ->
     valves.policy == policy
       and valves.run == run
       and every valve, _ in house.addresses { valves.stages.has(valve) }
+  }
+
+  claim if schedule.sensors is not none {
+    every name in house.sensors() { result.has_just_heard(name) }
   }
 
   start = Clock.monotonic()
@@ -142,12 +147,22 @@ pub fn Health.check_deadlines(edit self, now: MonotonicTime) -> List<Check> {
   }
 
   claim if old @valves is none { result.is_empty() }
+  claim Health.check_valves(now: now) returned result
 
   @check_sensors(now)
   @check_valves(now)
 }
 
 pub fn Health.next_deadline(self) -> MonotonicTime {
+  // Nothing falls due before then.
+  claim every now: MonotonicTime {
+    if now < result {
+      (every name: Text { not @is_overdue(name, now) }) and every valve: Valve {
+        not (@valves is some(valves) and valves.is_overdue(valve, now))
+      }
+    }
+  }
+
   min(
     @valves?.next_deadline() else MonotonicTime.distant_future(),
     @sensors?.next_deadline() else MonotonicTime.distant_future(),
@@ -212,6 +227,7 @@ fn Health.check_valves(edit self, now: MonotonicTime) -> List<Check> {
 
 fn begin(edit troubles: Set<Trouble>, trouble: Trouble) {
   claim (report.trouble_began(trouble) called) == not (old troubles).has(trouble)
+  claim (Output.add(urgency: :trouble) called) == not (old troubles).has(trouble)
 
   if troubles.add(trouble) { report.trouble_began(trouble) }
 }
@@ -220,6 +236,7 @@ fn end(edit troubles: Set<Trouble>, trouble: Trouble) {
   proved require trouble is not :unlisted(_)
 
   claim (report.trouble_ended(trouble) called) == (old troubles).has(trouble)
+  claim (Output.add(urgency: :trouble) called) == (old troubles).has(trouble)
 
   if troubles.swap_remove(trouble) { report.trouble_ended(trouble) }
 }

@@ -33,6 +33,16 @@ fn main() -> u8 {
     }
   }
 
+  // The checks get their times from there too.
+  claim before health.Health.new(_, given, limits, _) {
+    any cli.read<Options>(_) returned asked {
+      given.valves == asked.check_valves
+        and given.sensors == asked.check_sensors
+        and limits.attempts == asked.tries
+        and limits.timeout == asked.timeout
+    }
+  }
+
   // The exit code is 1 just when there was an alarm.
   claim (result == 1) == (watch.run returned :alarm_raised)
   claim never uses supervisor.Supervisor.check_deadline except [watch.run]

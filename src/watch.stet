@@ -46,6 +46,7 @@ type Watcher {
   unsent: List<Order> = [],
   outcome: Outcome = :no_alarm,
 }
+  claim if @supervisor.is_stopping { @health.is_off() }
 
 // The main has stayed silent, or the socket has failed, during the current call.
 spec fn has_raised_alarm() -> Bool {
@@ -73,6 +74,13 @@ pub fn run(
   claim never uses Supervisor.report_leak except [Watcher.handle_datagram]
   claim never uses Supervisor.confirm except [Watcher.handle_datagram]
   claim never uses Supervisor.check_deadline except [Watcher.check_deadlines]
+  claim never uses Health.stop except [Watcher.request_stop]
+  claim never uses Health.check_deadlines except [Watcher.run_round]
+
+  // No check has an order's id.
+  claim every Health.new(_, _, _, ours) returned _ {
+    every Supervisor.new(_, theirs) returned _ { ours != theirs }
+  }
 
   run_number = u64(Random.below(Int.max_value()))
   report.started(house.listen_host, house.listen_port.number())
@@ -160,6 +168,9 @@ fn send_check(house: House, socket: net.Socket, check: Check, timeout: Duration)
       and bytes == check.message()
   }
 
+  // A check can't be taken for an order.
+  claim before Udp.send(_, _, _, bytes) { not bytes.starts_with("close") }
+
   claim leave_receipt(request: :check(check)) called
   claim before leave_receipt(_, since) {
     Udp.send returned _ and after Udp.send returned :sent { Clock.monotonic returned since }
@@ -214,6 +225,10 @@ fn Watcher.run_round(
   proved require @unsent.is_empty()
 
   claim Watcher.check_deadlines called and Watcher.start_timers called
+
+  // A device is judged in every round, but only up to a time whose messages have been read.
+  claim Health.check_deadlines called
+  claim before Health.check_deadlines(_, now) { Watcher.handle_waiting_datagrams returned now }
 
   // The orders that are handed over to be sent are just those that this round decided on.
   claim every order: Order { not was_decided(order) or hand_over(order) called }
@@ -371,6 +386,26 @@ fn Watcher.handle_datagram(edit self, datagram: [u8]) {
   // It hears of a reply just as the valve wrote it.
   claim if protocol.parse(datagram) is some(:closed(_)) { Supervisor.confirm called }
   claim before Supervisor.confirm(_, order) { protocol.parse(datagram) == :closed(order) }
+
+  // A device gets the credit for its own well-formed messages, and for no others.
+  claim match protocol.parse(datagram) {
+    some(:leak(:named(_))) => Health.note_leak called
+    some(:alive(_, _)) => Health.note_alive called
+    some(:ready(_)) => Health.note_ready called
+    else => identical(@health, old @health)
+  }
+
+  claim before Health.note_leak(_, name) { protocol.parse(datagram) == :leak(:named(name)) }
+  claim before Health.note_alive(_, name, battery) {
+    protocol.parse(datagram) == :alive(name, battery)
+  }
+
+  claim before Health.note_ready(_, check) { protocol.parse(datagram) == :ready(check) }
+
+  // Such messages leave the closures alone.
+  claim if protocol.parse(datagram) is some(:alive(_, _) | :ready(_)) {
+    identical(@supervisor, old @supervisor)
+  }
 
   claim @has_queued_decisions(old self)
   claim @has_noted_alarms(old self)
