@@ -2,7 +2,8 @@
 
 Shuts off the water when a sensor reports a leak. It orders that sensor's branch valve closed and
 retries until the valve confirms. If the tries run out it turns to the main valve, and if that stays
-silent too it prints an `ALARM` line.
+silent too it prints an `ALARM` line. It can also [check for dead devices](#finding-dead-devices)
+while the floor is still dry.
 
 ## Running it
 
@@ -25,8 +26,8 @@ or `listen` is at 255.255.255.255 or a multicast address (224.0.0.0 to 239.255.2
 0.0.0.0 is allowed, and valves may share an address. Other unusable addresses aren't caught, such as a
 subnet's broadcast address, or this machine's own address and port when `listen` is on 0.0.0.0.
 
-Each event is a line on standard output. Alarms go to standard error too, in case the first is stuck
-or broken, so a terminal shows them twice.
+Each event is a line on standard output. Alarms, and `TROUBLE` and `OK` lines, go to standard error
+too, in case the first is stuck or broken, so a terminal shows them twice.
 
 Ctrl-C, SIGTERM or SIGHUP asks the command to stop, and it first sees every pending closure through,
 along with leaks that begin meanwhile. A second signal doesn't hurry it. With the defaults, a closure
@@ -34,10 +35,40 @@ takes up to about 30 s, so have a service manager wait.
 
 | Exit code | Meaning |
 |-|-|
-| 0 | It stopped, and had raised no alarm |
+| 0 | It stopped, had raised no alarm, and no trouble stood |
 | 1 | It raised an alarm at some time in the run |
 | 2 | It couldn't start: a bad option, a bad file or a port that's taken |
 | 3 | There was no alarm, but some output couldn't be written |
+| 4 | A trouble stood when it stopped, and neither 1 nor 3 applies |
+
+## Finding dead devices
+
+    tmp/main house.json --check-valves 10m --check-sensors 1h
+
+The two options are independent, and off by default. A time below 100ms is refused.
+
+- `--check-valves TIME` checks each valve, the main included, at the start and again TIME after its
+  last check ended. A check has the same tries and timeout as an order.
+- `--check-sensors TIME` expects an `alive` or a well-formed leak report from each listed sensor
+  within TIME of its last one, or of the start.
+
+Each trouble prints one line when it begins and one when it ends. A healthy house stays quiet.
+
+| Begins | Ends | When it ends |
+|-|-|-|
+| `TROUBLE: the laundry valve doesn't answer` | `OK: the laundry valve answers again` | It answers a later check |
+| `TROUBLE: sensor tub is silent` | `OK: sensor tub is heard again` | At its next `alive` or well-formed leak report |
+| `TROUBLE: sensor tub has a low battery` | `OK: sensor tub has a good battery` | At its next `alive` without `low` |
+| `TROUBLE: sensor wahser isn't in the file` | | Never. An `alive` came from that name |
+
+A trouble isn't an alarm, and leaks are handled as usual meanwhile. A stop drops pending checks, and
+from then on no check is sent and no trouble begins or ends.
+
+Checks share the orders' socket, so enough of them can crowd it. On one machine, checking 10,000
+valves every 500 ms lost nothing and kept each order within about 1 ms of its leak, but with 50,000
+the answers overflowed the socket's buffer, as a flood does. Linux also counts what's sent to an
+absent device on the local network against the socket's room to send, for a few seconds. So many
+absent valves, checked with times near 100ms, might hold up an order. That hasn't been tried.
 
 ## Device messages
 
@@ -48,6 +79,9 @@ Each message is one line of text in its own UDP datagram. Devices send to the `l
 | A sensor | `leak SENSOR` | Every few seconds while it's wet, since a datagram can be lost |
 | leakguard | `close VALVE ID` | To the valve's address. A retry has the same ID. The main's name is `main` |
 | A valve | `closed VALVE ID` | Once it's shut, for each order that it gets, even if it was shut already |
+| A sensor | `alive SENSOR`, or `alive SENSOR low` if its battery is low | Now and then while it's dry. Without `--check-sensors`, it's ignored without a line |
+| leakguard | `check VALVE ID` | With `--check-valves`. A retry has the same ID, which no order or other check has |
+| A valve | `ready VALVE ID` | For each check that it gets, without moving. One that isn't awaited is ignored without a line |
 
 A leak at a sensor that isn't in the file goes straight to the main. So does a *garbled report*: a
 datagram whose first word is exactly `leak`, but which isn't well formed, such as
@@ -56,7 +90,7 @@ what followed `leak`, trimmed and then cut to 64 bytes, with `?` for each byte o
 ASCII, or just `?` if nothing followed.
 
 Any other message that can't be read is logged and ignored. That includes `LEAK washer`, `leaks` and
-a garbled `closed`, so **a sensor that gets the first word wrong closes no valve**.
+a garbled `closed`, `alive` or `ready`, so **a sensor that gets the first word wrong closes no valve**.
 
 Messages aren't authenticated, so keep the devices on a network that you trust. There's no message
 that opens a valve.
@@ -65,6 +99,7 @@ It isn't built to stand up to a hostile network. Each stray message prints a lin
 a log's disk. It can also crowd out real messages, and delay each order by about a second. During a
 stop, each new sensor's name and each different garbled report, of up to 64 KB, is kept in memory, so
 a flood of those can prolong the stop, or use up the memory and end the command with closures pending.
+With `--check-sensors`, each unlisted name that sends `alive` is kept in memory for the whole run.
 
 ## What's proved, and what's tested
 
@@ -98,16 +133,33 @@ The decisions (src/supervisor.stet):
 - A leak, reply or timeout for one closure leaves every other closure as it was.
 - During a stop, each sensor starts at most one more closure.
 
+The checks (src/health.stet, src/valve_checks.stet and src/sensor_checks.stet):
+- They start with each of the house's valves and sensors, and with the times and tries that were
+  read from the command line.
+- A checked sensor is always either being timed or in trouble as silent. It becomes silent just when
+  its time has run out, and each `alive` or well-formed leak report gives it its whole time again.
+- Only a sensor's own `alive` begins or ends its low battery. An unlisted name's trouble never ends.
+- A valve's trouble begins just when a check's last try has had its full timeout. Any other valve
+  whose rest or try has run out is given a check to send.
+- A `ready` counts just when that very check is pending, and only then ends its valve's trouble.
+- Each new check has a new number, and the checks' run number isn't the orders'.
+- A trouble that begins or ends adds a line to the waiting output, which keeps it for both streams
+  however full it is. One that already stands adds none.
+- Once a stop has begun, no check is decided on, and no trouble begins or ends.
+
 The event loop (src/watch.stet), which waits for an event and then does what's due, in rounds:
 - It runs whenever the socket could be opened.
 - Each datagram that's received is parsed. A leak goes to the supervisor under its sensor's branch,
-  and a reply as it was parsed.
+  and a reply as it was parsed. An `alive` or a `ready` goes to the checks as it was parsed, and
+  changes no closure. A garbled message or a `closed` changes no check or trouble.
 - Every round moves on each closure whose time has run out, and times out no other. The limit that
-  it sets on its wait is the time to the earliest deadline.
-- Deadlines are checked against a time from before the socket was last read.
+  it sets on its wait is the time to the earliest deadline, of a closure or a check.
+- Deadlines, including the checks', are judged in every round, against a time from before the socket
+  was last read.
 - Each order that's decided is handed over to be sent in that same round, and no other order is.
 - The task that gets an order tries to send its message once, to that valve's address. It then
-  leaves the loop a receipt. If the order left, the receipt's time was read after that.
+  leaves the loop a receipt. If the order left, the receipt's time was read after that. The same goes
+  for a check, whose message never begins with `close`.
 - A round that raises an alarm adds an alarm line to the waiting output, which keeps it for both
   streams however full it is. The exit code is 1 just when the main stayed silent or a wait on the
   socket failed.
@@ -120,23 +172,28 @@ They're about calls that return, and take Stet's library and the clock on trust.
 tested:
 - Reading the JSON, the options and their defaults, which other files are refused, and what a refusal
   says.
-- Parsing a reply, which bytes a name may have, and which part of a garbled report is shown.
-- The wording of an order and of each printed line, and so that no line shows a device's bytes by
-  some other route.
+- Parsing a reply or an `alive`, which bytes a name may have, and which part of a garbled report is
+  shown.
+- The wording of an order, a check and each printed line, and so that no line shows a device's bytes
+  by some other route.
 - The queues between the loop and the sending tasks, and so that each receipt starts its try's timer,
   and that a send which hangs delays no other.
+- That each check that's decided on is sent, that it's made at the start, and that a stop drops
+  those on their way out.
+- That checks don't delay an order, and that a leak or a closure leaves the checks' timetable alone.
 - Real time: that orders leave promptly, that waiting replies are all read before a deadline is
   checked, and how many seconds a stop takes.
-- Writing the waiting lines to the two streams, catching signals, and exit codes 0, 2 and 3.
+- Writing the waiting lines to the two streams, catching signals, and exit codes 0, 2, 3 and 4.
 - That each run draws a different number. It's random, so a repeat is unlikely but possible.
 
-Two things are checked at run time, by a panic: that an order's valve is in the file, and that the
+Two things are checked at run time, by a panic: that an order's or a check's valve is in the file, and that the
 queues take all that they're given.
 
 ### The tests
 
 They run the whole command on a simulated network, with generated houses and datagrams, with valves
 that answer late, twice or never, on a slow machine, and with sends, sockets and output that fail.
+Sensors' troubles and valves' checks are compared with plain models.
 test/real_devices.py runs the built program with real sockets and signals, with the largest datagram,
-under a flood, with its output slow, with either stream stuck, closed or full, and with a thousand
-closures pending.
+under a flood, with its output slow, with either stream stuck, closed or full, with a thousand
+closures pending, with a thousand dead branches, and frozen while its devices answer.

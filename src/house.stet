@@ -92,7 +92,11 @@ pub fn House.zone_of(self, sensor: Sensor) -> Zone {
   }
 }
 
-pub fn House.sensors(self) -> List<Text> { @zones.keys() }
+pub fn House.sensors(self) -> List<Text> {
+  claim every name: Text { result.has(name) == @zones.has(name) }
+
+  @zones.keys()
+}
 
 pub fn House.address_of(self, valve: Valve) -> settings.Peer {
   @addresses.get(valve) else panic("messages go only to the main and to the branches in the file")

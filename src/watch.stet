@@ -16,7 +16,8 @@ import ./supervisor { Decision, Policy, Supervisor, Zone }
 // No UDP datagram is larger.
 const max_datagram_size = 65_535
 
-// This is about what a socket's buffer holds. Without a bound, a flood would hold up the deadlines.
+// This is more than the socket's buffer holds on Linux, so a round reads all that had arrived.
+// Without a bound, a flood would hold up the deadlines.
 const max_datagrams_per_round = 4096
 
 pub type Outcome = no_alarm | trouble_stands | alarm_raised
