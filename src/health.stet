@@ -32,6 +32,17 @@ pub type Health {
   claim every method {
     if (old self).is_off() { identical(self, old self) }
   }
+  // Each trouble that begins or ends is reported.
+  claim every method {
+    every trouble in @troubles {
+      (old @troubles).has(trouble) or report.trouble_began(trouble) called
+    }
+  }
+  claim every method {
+    every trouble in old @troubles {
+      @troubles.has(trouble) or report.trouble_ended(trouble) called
+    }
+  }
   // A name that isn't in the file stays a trouble.
   claim every method {
     every name: Text {
@@ -132,6 +143,8 @@ pub fn Health.note_ready(edit self, check: Check) {
 }
 
 pub fn Health.start_timer(edit self, check: Check, since: MonotonicTime) {
+  claim identical(@troubles, old @troubles) and identical(@sensors, old @sensors)
+
   if edit @valves is some(valves) { valves.start_timer(check, since) }
 }
 
