@@ -1,7 +1,10 @@
 # Notes
 
 ## Open questions
-None.
+- Should a repeat print its `ALARM` line? The ticket for `--quiet-repeats` hides every line of a repeat
+  that begins with its branch's name, except the main's `CLOSED`, and the alarm begins that way too.
+  But the ticket doesn't name rule 3, and the water may be running with neither valve answering. So
+  the alarm is printed as usual, on both streams, and the exit code is 1.
 
 ## Rules that must always hold
 1. When a listed sensor sends a well-formed report, the valve of its own branch is ordered closed
@@ -23,16 +26,24 @@ None.
 11. Checks and troubles never move a valve, delay an order or change how a closure ends.
 12. A stop drops pending checks, and never waits for one. From then on no check is sent, and no
     trouble begins or ends.
+13. With or without `--quiet-repeats`, the same valves get the same orders at the same times.
+14. A closure that isn't a repeat prints all of its lines.
 
 ## Other rules
 - Reports from a branch whose closure is pending join it, print nothing and leave its timers alone.
 - Outside a stop, a report that comes after a closure has ended starts a new one, since someone may
   have reopened the valve. So a wet sensor with dead valves repeats the alarm.
+- With `--quiet-repeats TIME`, a closure is a *repeat* if a listed sensor's well-formed report starts
+  it less than TIME after the branch valve confirmed the last closure that the same sensor started.
+  That one may have been a repeat too. Times count from when the command read each message.
+- A repeat prints only the main's `CLOSED` line or its `ALARM`. Lines for ignored messages, failed
+  sends, troubles and stopping, including `still wet`, aren't the closure's, and are printed as usual.
+- A report that joins a closure counts for nothing toward a repeat, and a repeat stays quiet even if
+  another sensor's report joins it.
 - During a stop, each sensor starts at most one more closure, so each one that newly gets wet can add
   one closure's time to the stop.
 - During a stop, two garbled reports are from the same sensor just when their whole datagrams are the
-  same, white space included. Neither is ever a repeat of a well-formed report, nor the other way
-  round.
+  same, white space included. Neither is ever from the same sensor as a well-formed report.
 - White space in a message is a space, tab, line feed, carriage return or form feed, and may come
   before the first word too.
 - A late answer to an earlier try counts, as long as that order is still pending.
@@ -43,7 +54,7 @@ None.
 - A file is refused if a valve is at the `listen` address and port or at 0.0.0.0, or if a valve or
   `listen` is at 255.255.255.255 or a multicast address. The error quotes that address and port and
   says what's wrong, even if the loopback rule would refuse it too.
-- A timeout, or a TIME for either kind of check, below 100ms is refused.
+- A timeout, or a TIME for either kind of check or for `--quiet-repeats`, below 100ms is refused.
 - A valve's timeout counts from when its order or its check has left.
 - An order that can't be sent within the timeout is reported, and uses up a try. So does a check, but
   without a line. Either way the next try waits for that timeout.
