@@ -29,7 +29,9 @@ pub table FakeValve | port: net.Port {
 pub data Manner {
   misses: Int = 0,
   delays: List<Duration> = [0s],
-  asleep_for: Duration = 0s,    // from the command's start
+  retry_delays: List<Duration>? = none,  // in place of `delays`, after the first try
+  asleep_from: Duration = 0s,            // from the command's start
+  asleep_for: Duration = 0s,
   swaps_answers: Bool = false,  // `closed` to a check, and `ready` to an order
 }
 
@@ -103,12 +105,14 @@ fn play_valve(valve: FakeValve, manner: Manner) {
     heard => {
       Valves.record(heard)
       of_its_kind = if heard.is_check { Valves.checks_of(valve) } else { Valves.heard_by(valve) }
-      if of_its_kind.count(other => other.id == heard.id) <= manner.misses { return }
-      if heard.at < Valves.start() + manner.asleep_for { return }
+      tries = of_its_kind.count(other => other.id == heard.id)
+      if tries <= manner.misses { return }
+      if 0s <= heard.at - Valves.start() - manner.asleep_from < manner.asleep_for { return }
 
+      delays = if tries > 1 and manner.retry_delays is some(own) { own } else { manner.delays }
       word = if heard.is_check != manner.swaps_answers { "ready" } else { "closed" }
-      tasks.each_index(manner.delays.size, index => {
-        if tasks.sleep(manner.delays[index]) is :woke { tell("{word} {valve.name} {heard.id}\n") }
+      tasks.each_index(delays.size, index => {
+        if tasks.sleep(delays[index]) is :woke { tell("{word} {valve.name} {heard.id}\n") }
       })
     },
   )

@@ -19,10 +19,14 @@ data Options {
   tries: Attempts = 3,      // how many times each valve is sent its order
   check_valves: Timeout?,   // check each valve this long after its last check, 100ms or more
   check_sensors: Timeout?,  // report a sensor that's silent for this long, 100ms or more
+  quiet_repeats: Timeout?,  // hide a sensor's closure this soon after its last, 100ms or more
 }
 
 Options is cli.Cli {
-  file as "FILE", check_valves as "--check-valves TIME", check_sensors as "--check-sensors TIME"
+  file as "FILE",
+  check_valves as "--check-valves TIME",
+  check_sensors as "--check-sensors TIME",
+  quiet_repeats as "--quiet-repeats TIME"
 }
 
 fn main() -> u8 {
@@ -60,7 +64,9 @@ fn main() -> u8 {
   policy = Policy { attempts: options.tries, timeout: options.timeout }
   schedule = Schedule { valves: options.check_valves, sensors: options.check_sensors }
   (outcome, was_printed) = sockets.receive_signals([:int, :term, :hup], signals => {
-    output.print_during(() => watch.run(house, socket, signals, policy, schedule))
+    output.print_during(
+      () => watch.run(house, socket, signals, policy, schedule, options.quiet_repeats)
+    )
   })
 
   exit_code(outcome, was_printed)

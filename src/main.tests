@@ -412,6 +412,9 @@ test "it refuses to start with a bad option, a bad file or a port that's taken" 
     ("house.json --check-valves 99ms", "must be at least 100ms"),
     ("house.json --check-sensors 99ms", "must be at least 100ms"),
     ("house.json --check-valves 60s --check-sensors 0s", "must be at least 100ms"),
+    ("house.json --quiet-repeats 99ms", "must be at least 100ms"),
+    ("house.json --check-sensors 1h --quiet-repeats 0s", "must be at least 100ms"),
+    ("house.json --quiet-repeats soon", "--quiet-repeats"),
     ("missing.json", "missing.json"),
     ("misspelled.json", "Did you mean sensors?"),
     ("spaced.json", "must be 1 to 64 letters"),
@@ -436,8 +439,13 @@ test "it refuses an address that can't work, and never listens" {
   )
   in_house(() => {
     write_file("house.json", house_json.replace(good, bad))
-    outcome =
-      run_command(each("house.json", "house.json --check-valves 100ms --check-sensors 100ms"))
+    outcome = run_command(
+      each(
+        "house.json",
+        "house.json --check-valves 100ms --check-sensors 100ms",
+        "house.json --quiet-repeats 100ms",
+      )
+    )
     expect outcome.exit_code == 2 and outcome.stdout == ""
     expect outcome.stderr.contains(bad) and outcome.stderr.contains(complaint)
     expect Udp.listen never called
@@ -1352,5 +1360,92 @@ test "in any order of tasks, a leak is seen through while every device is being 
     expect process.stdout().count("kitchen: CLOSED the kitchen valve") == 1
     during_stop = process.stdout().cut_text("stopping").1 else panic("it has stopped")
     expect not during_stop.contains("TROUBLE") and not during_stop.contains("OK")
+  }))
+}
+
+const quiet = "{brisk} --quiet-repeats 500ms"
+
+// The earliest report is at 1 ms, since start_supervisor waits that long for the command to listen.
+fn washer_reports(times: [Int]) -> List<(Int, Text)> { times.map(at => (at, "leak washer")) }
+
+// The timeline of a closure whose first valve confirms at once.
+fn usual_lines(at: Int, zone: Str, sensor: Str, number: Int) -> List<Text> {
+  valve = if zone == "unlisted sensor" { "main" } else { zone }
+  [
+    "{at} {zone}: LEAK at {sensor}",
+    "{at} {zone}: closing the {valve} valve (order {number})",
+    "{at} {zone}: CLOSED the {valve} valve (order {number})",
+  ]
+}
+
+test "a puddle stays quiet for as long as it keeps reporting, but only with --quiet-repeats" {
+  (options, printed) = each<(Str, List<Int>)>((quiet, [1, 5]), (brisk, [1, 2, 3, 4, 5]))
+  times = [1, 300, 600, 900, 1600]
+  in_house(() => with_valves(options: options, process => {
+    play(washer_reports(times), until: 2000)
+    expect order_times(:laundry, Valves.start()) == times
+    expect Set.of(Valves.heard_by(:laundry).map(heard => heard.id)).size == 5
+    expect timeline(process)
+      == printed.flat_map(number => usual_lines(times[number - 1], "laundry", "washer", number))
+    expect stop_at_once(process) == 0
+  }))
+}
+
+test "each listed sensor has its own repeats, and an unlisted or garbled one has none" {
+  times = [1, 100, 200, 300, 400, 500, 600, 700]
+  senders = ["washer", "tub", "washer", "tub", "attic", "attic", "washer now", "washer now"]
+  in_house(() => with_valves(options: quiet, process => {
+    play(List.filled_by(senders.size, at => (times[at], "leak {senders[at]}")), until: 2000)
+    expect order_times(:laundry, Valves.start()) == [1, 100, 200, 300]
+    expect order_times(:main, Valves.start()) == [400, 500, 600, 700]
+    expect timeline(process)
+      == usual_lines(1, "laundry", "washer", 1)
+        + usual_lines(100, "laundry", "tub", 2)
+        + usual_lines(400, "unlisted sensor", "attic", 5)
+        + usual_lines(500, "unlisted sensor", "attic", 6)
+        + usual_lines(600, "unlisted sensor", "washer now", 7)
+        + usual_lines(700, "unlisted sensor", "washer now", 8)
+    expect stop_at_once(process) == 0
+  }))
+}
+
+test "a repeat retries quietly, a second answer is still logged, and TIME counts from the first" {
+  manner = Manner { asleep_from: 250ms, asleep_for: 100ms, retry_delays: [0s, 0s] }
+  in_house(() => with_valves(laundry: manner, options: quiet, process => {
+    play(washer_reports([1, 300, 850]), until: 2000)
+    expect order_times(:laundry, Valves.start()) == [1, 300, 400, 850]
+    expect timeline(process)
+      == usual_lines(1, "laundry", "washer", 1)
+        + ["400 ignored a reply that isn't awaited: the laundry valve (order 2)"]
+    expect stop_at_once(process) == 0
+  }))
+}
+
+test "a repeat that the main confirms prints just that, and the next closure isn't a repeat" {
+  manner = Manner { asleep_from: 50ms, asleep_for: 200ms }
+  in_house(() => with_valves(laundry: manner, options: quiet, process => {
+    play(washer_reports([1, 100, 400]), until: 2000)
+    expect order_times(:laundry, Valves.start()) == [1, 100, 200, 400]
+    expect order_times(:main, Valves.start()) == [300]
+    expect timeline(process)
+      == usual_lines(1, "laundry", "washer", 1)
+        + ["300 laundry: CLOSED the main valve (order 3)"]
+        + usual_lines(400, "laundry", "washer", 4)
+    expect stop_at_once(process) == 0
+  }))
+}
+
+test "a repeat that no valve confirms still raises its alarm" {
+  manner = Manner { asleep_from: 50ms, asleep_for: 200ms }
+  options = "{brisk} --quiet-repeats 1h"
+  in_house(() => with_valves(main: silent, laundry: manner, options: options, process => {
+    play(washer_reports([1, 100, 600]), until: 2000)
+    expect timeline(process)
+      == usual_lines(1, "laundry", "washer", 1)
+        + [
+          "500 laundry: ALARM: the main valve (order 3) never answered. SHUT OFF THE WATER BY HAND.",
+        ]
+        + usual_lines(600, "laundry", "washer", 4)
+    expect stop_at_once(process) == 1
   }))
 }

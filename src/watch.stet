@@ -10,6 +10,7 @@ import ./health { Health, Schedule }
 import ./house { House }
 import ./output { Output }
 import ./protocol { Check, Order }
+import ./repeats { Repeats }
 import ./report
 import ./supervisor { Decision, Policy, Supervisor, Zone }
 
@@ -44,6 +45,7 @@ type Watcher {
   house: read House,
   supervisor: Supervisor,
   health: Health,
+  repeats: Repeats,
   unsent: List<Order> = [],
   outcome: Outcome = :no_alarm,
 }
@@ -68,6 +70,7 @@ pub fn run(
   signals: SignalQueue,
   policy: Policy,
   schedule: Schedule,
+  quiet_repeats: Duration?,
 ) -> Outcome {
   claim Watcher.run_until_stopped returned _
   claim (result is :alarm_raised) == has_raised_alarm()
@@ -90,6 +93,7 @@ pub fn run(
     supervisor: Supervisor(policy, run: run_number),
     // With a number of their own, checks never share an id with an order.
     health: Health(house, schedule, policy, run: run_number + 1),
+    repeats: Repeats(quiet_repeats),
   }
 
   with Receipts = queue.Queue<Receipt>.new(system.no_limit),
@@ -417,11 +421,18 @@ fn Watcher.handle_datagram(edit self, datagram: [u8]) {
       if sensor is :named(name) { @health.note_leak(name) }
       zone = @house.zone_of(sensor)
       decision = @supervisor.report_leak(zone, sensor)
-      if decision is :start(_) { report.leak(zone, sensor) }
+      if decision is :start(_) {
+        @repeats.note_start(zone, sensor, Clock.monotonic())
+        if not @repeats.is_repeat(zone) { report.leak(zone, sensor) }
+      }
+
       @carry_out(zone, decision)
     }
     :closed(order) => match @supervisor.confirm(order) {
-      some(zone) => report.confirmation(zone, order)
+      some(zone) => {
+        @repeats.note_confirmation(zone, order.valve, Clock.monotonic())
+        if order.valve is :main or not @repeats.is_repeat(zone) { report.confirmation(zone, order) }
+      }
       none => report.stale_reply(order)
     }
     :alive(name, battery) => @health.note_alive(name, battery)
@@ -464,5 +475,11 @@ fn Watcher.check_deadlines(edit self, now: MonotonicTime) {
 fn Watcher.carry_out(edit self, zone: Zone, decision: Decision) {
   if decision.order_to_send() is some(order) { @unsent.push(order) }
   if decision is :alarm(_) { @outcome = :alarm_raised }
-  report.decision(zone, decision)
+  if is_always_printed(decision) or not @repeats.is_repeat(zone) { report.decision(zone, decision) }
+}
+
+// Even a repeat raises a clear alarm, since someone may have reopened the valve.
+table is_always_printed(decision: Decision) -> Bool {
+  :alarm(_) or :already_handled                                 => true
+  :start(_) or :retry(_, _) or :escalate(_) or :already_closing => false
 }
