@@ -1449,3 +1449,134 @@ test "a repeat that no valve confirms still raises its alarm" {
     expect stop_at_once(process) == 1
   }))
 }
+
+test "a report that joins a closure prints nothing, and counts for nothing toward a repeat" {
+  in_house(() => with_valves(laundry: Manner { delays: [50ms] }, options: quiet, process => {
+    reports = washer_reports([100, 200]) + [(120, "leak tub"), (220, "leak tub"), (300, "leak tub")]
+    play((reports + washer_reports([320])).sorted(), until: 2000)
+    expect order_times(:laundry, Valves.start()) == [100, 200, 300]
+    expect timeline(process)[3..] == [
+      "300 laundry: LEAK at tub",
+      "300 laundry: closing the laundry valve (order 3)",
+      "350 laundry: CLOSED the laundry valve (order 3)",
+    ]
+  }))
+}
+
+test "a repeat hides no failed send, no trouble and none of a stop's lines" {
+  options = "--timeout 1s --check-sensors 1h --quiet-repeats 1h"
+  in_house(() => with_valves(kitchen: Manner { delays: [900ms] }, options: options, process => {
+    play(washer_reports([100, 200]), until: 200)
+    Udp.send.answer_next(:refused)
+    play([(300, "alive washer low"), (600, "leak sink")], until: 700)
+    process.signal(:term)
+    play(washer_reports([1300, 1400]), until: 1400)
+    expect process.wait_for_exit(1s) == 4
+    expect order_times(:laundry, Valves.start()) == [100, 1200, 1300]
+    expect timeline(process)[3..].filter(line => not line.contains("kitchen: ")) == [
+      "200 couldn't send to the laundry valve (order 2)",
+      "300 TROUBLE: sensor washer has a low battery",
+      "700 stopping, with 2 closures to see through",
+      "1400 laundry: still wet, but already handled during this stop",
+      "1500 stopped",
+    ]
+  }))
+}
+
+test "with the longest TIME, a puddle stays quiet" {
+  in_house(() => with_valves(options: "--quiet-repeats 300000000h", process => {
+    play(washer_reports([100, 100_000_000]), until: 100_001_000)
+    expect Valves.heard_by(:laundry).size == 2
+    expect timeline(process) == usual_lines(100, "laundry", "washer", 1)
+  }))
+}
+
+// A model of --quiet-repeats, which works from the timeline of a run without it.
+fn without_repeats(lines: [Text], window: Int) -> List<Text> {
+  var kept = List<Text>()
+  for at, line in lines {
+    is_hidden = ["laundry", "kitchen"].any(branch => {
+      line.contains(" {branch}: ")
+        and not ["CLOSED the main", "ALARM", "still wet"].any(words => line.contains(words))
+        and is_latest_a_repeat(lines[..at + 1], branch, window)
+    })
+
+    if not is_hidden { kept.push(line) }
+  }
+
+  kept
+}
+
+fn is_latest_a_repeat(lines: [Text], branch: Str, window: Int) -> Bool {
+  own = lines.filter_map(line => {
+    (at, event) = line.cut_text(" {branch}: ")
+    (try at.to_int(), "{try event}")
+  })
+
+  start = own.find_last_where(line => line.1.starts_with("LEAK")) else panic("a leak comes first")
+  previous = own[..start].find_last_where(line => line.1 == own[start].1) else return false
+  ending = own[previous..].first_where(
+    line => line.1.starts_with("CLOSED") or line.1.starts_with("ALARM")
+  ) else panic("a closure ends before the next starts")
+  ending.1.starts_with("CLOSED the {branch} valve") and own[start].0 - ending.0 < window
+}
+
+// What a run did. Each order is its time, its valve and its number.
+data Run { orders: List<Text>, lines: List<Text>, exit_code: Int? }
+
+// The messages go on after the stop.
+fn record_run(manners: [Manner], options: Str, messages: [(Int, Text)], stop_at: Int) -> Run {
+  var run: Run? = none
+  with Valves = Recording.new() {
+    in_house(() => with_valves(manners[0], manners[1], manners[2], options, process => {
+      play(messages.filter(message => message.0 < stop_at), until: stop_at)
+      process.signal(:term)
+      play(messages.filter(message => message.0 >= stop_at), until: 60_000)
+      orders = FakeValve.all.flat_map(valve => Valves.heard_by(valve)).map(heard => {
+        number = heard.id.cut('-').1 else panic("an id has two parts")
+        "{(heard.at - Valves.start()).ms()} {heard.valve.name} {number}"
+      })
+
+      run = Run { orders, lines: timeline(process), exit_code: process.exit_code() }
+    }))
+  }
+
+  run else panic("the story was played")
+}
+
+// The first two are well-formed reports from the same sensor.
+table Wet | report: Text {
+  washer  | "leak washer"
+  padded  | " leak washer\n"
+  tub     | "leak tub"
+  sink    | "leak sink"
+  attic   | "leak attic"
+  garbled | "leak washer now"
+}
+
+test "--quiet-repeats changes no order and no exit code, and hides just the lines that a model does" (
+  quirks: [Quirk; 3],  // by valve
+  asleep: (Tenths, Tenths),
+  script: [(Tenths, Wet); 14],
+  window: Tenths,
+  stop_after: Tenths,
+) {
+  var manners = quirks.map(quirk => quirk.manner())
+  manners[1].asleep_from = 200ms * asleep.0
+  manners[1].asleep_for = 200ms * asleep.1
+
+  // Each report has its own millisecond in the tenth, since a tie could go either way in each run.
+  var messages = List<(Int, Text)>(), now = 0
+  for (gap, wet) in script {
+    now += 100 * (gap / 2) + 2
+    messages.push((now, wet.report))
+  }
+
+  window_ms = 100 * (window + 1)
+  stop_at = 100 * (now / 100 * (70 - stop_after) / 70) + 50
+  usual = record_run(manners, "--timeout 1s", messages, stop_at)
+  quieted = record_run(manners, "--timeout 1s --quiet-repeats {window_ms}ms", messages, stop_at)
+  expect quieted.orders == usual.orders
+  expect quieted.exit_code == usual.exit_code and usual.exit_code is not none
+  expect quieted.lines == without_repeats(usual.lines, window_ms)
+}
