@@ -259,6 +259,22 @@ def a_thousand_dead_branches_are_each_reported_once():
         assert "TROUBLE" not in process.stdout.read() and process.wait(PATIENCE) == 4
 
 
+def a_thousand_puddles_each_print_once_but_hide_no_alarm():
+    options = ("--tries", "1", "--quiet-repeats", "1h")
+    with house(1000, "3s", *options, stderr=subprocess.PIPE) as (process, main, branches):
+        for _ in range(10):
+            for n in range(1000):
+                tell(branches, f"leak s{n}")
+                assert confirm_next(branches) == f"v{n}"
+        tell(branches, "leak s0")
+        assert next_order(main)[0] == "main"
+        process.terminate()
+        output, errors = process.communicate(timeout=PATIENCE)
+        lines = [line for line in output.splitlines() if line.split()[1].startswith("v")]
+        assert len(lines) == 3001 and "v0: ALARM" in lines[-1], lines[3000:]
+        assert process.returncode == 1 and errors == lines[-1] + "\n", errors
+
+
 a_stop_waits_for_the_main()
 a_leak_that_arrives_with_the_stop_is_not_lost()
 the_largest_garbled_report_closes_the_main()
@@ -271,3 +287,4 @@ output_that_is_never_read_is_reported_as_lost()
 troubles_go_to_both_streams_and_wait_for_a_slow_reader()
 messages_that_wait_through_a_freeze_count()
 a_thousand_dead_branches_are_each_reported_once()
+a_thousand_puddles_each_print_once_but_hide_no_alarm()
