@@ -6,6 +6,7 @@ import sockets
 import ./health { Schedule }
 import ./house { House, HouseFile }
 import ./output
+import ./repeats
 import ./supervisor { Attempts, Policy }
 import ./watch
 
@@ -45,6 +46,11 @@ fn main() -> u8 {
         and limits.attempts == asked.tries
         and limits.timeout == asked.timeout
     }
+  }
+
+  // So do the repeats.
+  claim before repeats.Repeats.new(given) {
+    any cli.read<Options>(_) returned asked { given == asked.quiet_repeats }
   }
 
   // The exit code is 1 just when there was an alarm.

@@ -80,6 +80,8 @@ pub fn run(
   claim never uses Supervisor.check_deadline except [Watcher.check_deadlines]
   claim never uses Health.stop except [Watcher.request_stop]
   claim never uses Health.check_deadlines except [Watcher.run_round]
+  claim never uses Repeats.note_start except [Watcher.handle_datagram]
+  claim never uses Repeats.note_confirmation except [Watcher.handle_datagram]
 
   // No check has an order's id.
   claim every Health.new(_, _, _, ours) returned _ {
@@ -216,6 +218,7 @@ fn Watcher.run_until_stopped(
   // Every wait for an event is part of a whole round, and one supervisor sees them all.
   claim never uses Watcher.handle_next_event except [Watcher.run_round]
   claim never uses Supervisor.new
+  claim never uses Repeats.new
 
   while not @supervisor.may_exit() { @run_round(socket, signals, start_sending) }
 }
@@ -412,6 +415,35 @@ fn Watcher.handle_datagram(edit self, datagram: [u8]) {
     identical(@supervisor, old @supervisor)
   }
 
+  // Repeats are judged by each start and each confirmation, once, at the time that it's read.
+  claim Repeats.note_start.calls.size
+    == if Supervisor.report_leak returned :start(_) { 1 } else { 0 }
+  claim before Repeats.note_start(_, zone, sensor, now) {
+    Supervisor.report_leak(_, zone, sensor) returned :start(_) and Clock.monotonic returned now
+  }
+
+  claim (Repeats.note_confirmation called) == (Supervisor.confirm returned some(_))
+  claim before Repeats.note_confirmation(_, zone, valve, now) {
+    Clock.monotonic returned now
+      and any Supervisor.confirm(_, order) returned ended { ended == zone and order.valve == valve }
+  }
+
+  // Only a repeat leaves out its LEAK line, or its branch valve's CLOSED line.
+  claim every Supervisor.report_leak(_, zone, sensor) returned decision {
+    (report.leak(zone, sensor) called) == (decision is :start(_) and not @repeats.is_repeat(zone))
+  }
+
+  claim after Supervisor.report_leak(_, zone, _) returned decision {
+    Watcher.carry_out(_, zone, decision) called
+  }
+
+  claim every Supervisor.confirm(_, order) returned ended {
+    if ended is some(zone) {
+      (report.confirmation(zone, order) called)
+        == (order.valve is :main or not @repeats.is_repeat(zone))
+    }
+  }
+
   claim @has_queued_decisions(old self)
   claim @has_noted_alarms(old self)
 
@@ -449,6 +481,10 @@ fn Watcher.check_deadlines(edit self, now: MonotonicTime) {
   // Every zone is judged by the same time.
   claim before Supervisor.check_deadline(_, _, time) { time == now }
 
+  claim after Supervisor.check_deadline(_, zone, _) returned some(decision) {
+    Watcher.carry_out(_, zone, decision) called
+  }
+
   claim @has_queued_decisions(old self)
   claim @has_noted_alarms(old self)
 
@@ -473,6 +509,12 @@ fn Watcher.check_deadlines(edit self, now: MonotonicTime) {
 }
 
 fn Watcher.carry_out(edit self, zone: Zone, decision: Decision) {
+  claim (Output.add called) == match decision {
+    :start(_) | :retry(_, _) | :escalate(_) => not @repeats.is_repeat(zone)
+    :alarm(_) | :already_handled => true
+    :already_closing => false
+  }
+
   if decision.order_to_send() is some(order) { @unsent.push(order) }
   if decision is :alarm(_) { @outcome = :alarm_raised }
   if is_always_printed(decision) or not @repeats.is_repeat(zone) { report.decision(zone, decision) }
