@@ -26,8 +26,9 @@ or `listen` is at 255.255.255.255 or a multicast address (224.0.0.0 to 239.255.2
 0.0.0.0 is allowed, and valves may share an address. Other unusable addresses aren't caught, such as a
 subnet's broadcast address, or this machine's own address and port when `listen` is on 0.0.0.0.
 
-Each event is a line on standard output. Alarms, and `TROUBLE` and `OK` lines, go to standard error
-too, in case the first is stuck or broken, so a terminal shows them twice.
+Each event is a line on standard output, unless you [quiet the repeats](#quieting-a-drying-floor).
+Alarms, and `TROUBLE` and `OK` lines, go to standard error too, in case the first is stuck or broken,
+so a terminal shows them twice.
 
 Ctrl-C, SIGTERM or SIGHUP asks the command to stop, and it first sees every pending closure through,
 along with leaks that begin meanwhile. A second signal doesn't hurry it. With the defaults, a closure
@@ -40,6 +41,23 @@ takes up to about 30 s, so have a service manager wait.
 | 2 | It couldn't start: a bad option, a bad file or a port that's taken |
 | 3 | There was no alarm, but some output couldn't be written |
 | 4 | A trouble stood when it stopped, and neither 1 nor 3 applies |
+
+## Quieting a drying floor
+
+    tmp/main house.json --quiet-repeats 1m
+
+A floor stays wet long after the water is off, and each of its reports prints three more lines. This
+option hides them. It's off by default, and a time below 100ms is refused.
+
+A closure is a *repeat* if a listed sensor's well-formed report starts it less than TIME after the
+branch valve confirmed the last closure that the same sensor started. That one may have been a repeat
+too, so a puddle stays quiet for as long as it keeps reporting. Each sensor counts by itself, and an
+unlisted sensor or a garbled report never starts a repeat.
+
+A repeat sends its orders as usual, since someone may have reopened the valve. Of its lines it prints
+only `CLOSED the main valve`, or **the `ALARM` if the main stays silent too**. After either, that
+sensor's next closure prints everything. The lines for ignored messages, failed sends, troubles and
+stopping, including `still wet`, are printed as usual.
 
 ## Finding dead devices
 
@@ -147,6 +165,15 @@ The checks (src/health.stet, src/valve_checks.stet and src/sensor_checks.stet):
   however full it is. One that already stands adds none.
 - Once a stop has begun, no check is decided on, and no trouble begins or ends.
 
+The repeats (src/repeats.stet and src/watch.stet):
+- A branch's closure is a repeat just when it starts less than TIME after the branch valve confirmed
+  the last one that its sensor started. TIME is the one that was read from the command line, and the
+  clock is read as each message is handled.
+- No closure is a repeat without the option, and an unlisted sensor's or a garbled report's never is.
+- A closure that isn't a repeat reports its leak, each try and its confirmation. A repeat reports
+  none of those, except a confirmation by the main. An alarm or a `still wet` is never hidden.
+- All that's proved here of orders and alarms holds with or without the option.
+
 The event loop (src/watch.stet), which waits for an event and then does what's due, in rounds:
 - It runs whenever the socket could be opened.
 - Each datagram that's received is parsed. A leak goes to the supervisor under its sensor's branch,
@@ -181,6 +208,8 @@ tested:
 - That each check that's decided on is sent, that it's made at the start, and that a stop drops
   those on their way out.
 - That checks don't delay an order, and that a leak or a closure leaves the checks' timetable alone.
+- That a whole run gives the same orders at the same times with and without `--quiet-repeats`, and
+  the same lines for ignored messages, failed sends and stopping.
 - Real time: that orders leave promptly, that waiting replies are all read before a deadline is
   checked, and how many seconds a stop takes.
 - Writing the waiting lines to the two streams, catching signals, and exit codes 0, 2, 3 and 4.
@@ -193,7 +222,9 @@ queues take all that they're given.
 
 They run the whole command on a simulated network, with generated houses and datagrams, with valves
 that answer late, twice or never, on a slow machine, and with sends, sockets and output that fail.
-Sensors' troubles and valves' checks are compared with plain models.
+Sensors' troubles and valves' checks are compared with plain models. Generated runs are played with and
+without `--quiet-repeats`, and a model says which lines may differ.
 test/real_devices.py runs the built program with real sockets and signals, with the largest datagram,
 under a flood, with its output slow, with either stream stuck, closed or full, with a thousand
-closures pending, with a thousand dead branches, and frozen while its devices answer.
+closures pending, with a thousand dead branches, with a thousand puddles, and frozen while its devices
+answer.
