@@ -151,7 +151,8 @@ The decisions (src/supervisor.stet):
 - A leak, reply or timeout for one closure leaves every other closure as it was.
 - During a stop, each sensor starts at most one more closure.
 
-The checks (src/health.stet, src/valve_checks.stet and src/sensor_checks.stet):
+The checks (src/health.stet, src/valve_checks.stet and src/sensor_checks.stet). These rules are proved
+for each step, but it isn't proved that the checks stay on until a stop:
 - They start with each of the house's valves and sensors, and with the times and tries that were
   read from the command line.
 - A checked sensor is always either being timed or in trouble as silent. It becomes silent just when
@@ -170,8 +171,10 @@ The repeats (src/repeats.stet and src/watch.stet):
   the last one that its sensor started. TIME is the one that was read from the command line, and the
   clock is read as each message is handled.
 - No closure is a repeat without the option, and an unlisted sensor's or a garbled report's never is.
-- A closure that isn't a repeat reports its leak, each try and its confirmation. A repeat reports
-  none of those, except a confirmation by the main. An alarm or a `still wet` is never hidden.
+- An alarm or a `still wet` is never hidden.
+- A closure that isn't a repeat prints all of its lines, and a repeat only the main's `CLOSED` or its
+  alarm. That's proved for the `no answer` and `out of tries` lines. For `LEAK`, the first `closing`
+  and `CLOSED`, it's only tested.
 - All that's proved here of orders and alarms holds with or without the option.
 
 The event loop (src/watch.stet), which waits for an event and then does what's due, in rounds:
@@ -207,13 +210,15 @@ tested:
   and that a send which hangs delays no other.
 - That each check that's decided on is sent, that it's made at the start, and that a stop drops
   those on their way out.
-- That checks don't delay an order, and that a leak or a closure leaves the checks' timetable alone.
+- That checks don't delay an order.
+- That the checks stay on until a stop, and that no closure or other device's message changes when a
+  device is due. The tests miss one case: that an `alive` leaves the valves' checks running.
 - That a whole run gives the same orders at the same times with and without `--quiet-repeats`, and
   the same lines for ignored messages, failed sends and stopping.
 - Real time: that orders leave promptly, that waiting replies are all read before a deadline is
   checked, and how many seconds a stop takes.
 - Writing the waiting lines to the two streams, catching signals, and exit codes 0, 2, 3 and 4.
-- That each run draws a different number. It's random, so a repeat is unlikely but possible.
+- That each run draws a different number. It's random, so a match is unlikely but possible.
 
 Two things are checked at run time, by a panic: that an order's or a check's valve is in the file, and that the
 queues take all that they're given.
