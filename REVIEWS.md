@@ -55,3 +55,47 @@ of them. README.md now says that these parts aren't proved.
 | The main's `CLOSED` line is never added to the output. The same slip in a `LEAK` line proves too | Yes, for `CLOSED` |
 | With both kinds of check on, a `ready` turns off the sensors' checks | Yes |
 | With both kinds of check on, an `alive` turns off the valves' checks | **No:** `stet test --scripts` passes |
+
+## 2027-01-06, a second look, at 80923a0
+
+**No bug found.**
+
+### What I tried
+I ran the built program on the loopback address, where the review above hadn't looked:
+- 1,000 random runs in real time, with leaks, late and doubled replies, a stop, both kinds of check and
+  `--quiet-repeats` in any mix. Each matched a model of my own in its orders and checks, their times,
+  its closures' and troubles' lines and its exit code.
+- Long runs. After 15 idle minutes, a leak's order left in 1 ms. Fifteen minutes of a puddle and about
+  280,000 checks gave no false trouble and no growth in memory. With both streams stuck for 150 s on
+  pipes, terminals or Unix sockets, no alarm or trouble was lost.
+- A terminal that's closed or paused during a closure, Ctrl-C with `| tee`, and signals sent without
+  pause up to the exit. A log that's rotated, one that fills and then has room, and a reader that restarts.
+- Starting with streams closed or no environment. The file through a link or a pipe, with a byte-order
+  mark, or with a name that isn't UTF-8. Valves and sensors named `leak`, `closed`, `low` or `Main`.
+- One healthy valve among 10,000 stalled closures. Its orders waited 13 ms at most, and all 10,000
+  alarms were printed.
+
+I didn't try a real network, listening on 0.0.0.0, or a machine that sleeps or has its clock set.
+
+### For the owner to decide
+I saw each of these. Each follows from a stated rule, could be meant, or needs an unusual setup. The
+numbers go on from the list above.
+
+9. **A valve that answers checks but never closes is no trouble.** The laundry valve sent `ready` to
+   each check and ignored its order, and the main confirmed. There was nothing on standard error, and
+   the exit code was 0. Only routine lines show the jammed valve. Should it be a trouble?
+10. **The alarm can follow the main's own confirmation.** `washer` and `sink` both reached the main,
+    which answered only one of the two orders. `CLOSED the main valve` was followed by `SHUT OFF THE
+    WATER BY HAND`, and exit code 1. Should the alarm say that the main confirmed another order?
+11. **A terminal can suspend or end it with the water running.** In a background job, once `tostop` was
+    set on its terminal, `leak washer` suspended the command before any order left. Ctrl-Z's signal
+    holds up a pending closure, and Ctrl-\\'s abandons it. README.md mentions none of these. Should it?
+12. **For the 5 s that its last lines wait, it holds the port but hears nothing.** With the terminal
+    paused, `leak washer` 0.5 s after SIGTERM closed nothing, and a new copy exited 2 since the port was
+    taken. An earlier alarm that's still waiting then is never shown, though the exit code is 1. Should
+    it give up the port first?
+13. **Standard error can lose lines without a sign.** With `2>/dev/full`, a low battery gave exit code 4,
+    or 0 once it had ended, though README.md gives 3 when "some output couldn't be written". On a TCP
+    connection with 4 KB buffers, unread for 100 s, it lost an alarm and 180 of 400 troubles' lines,
+    though its reader came back before the stop. Standard output had them all. Is 3 meant for standard
+    output alone?
