@@ -6,6 +6,7 @@ import net
 import sim
 import tasks
 import time
+import unix
 import server/scenarios { HostProcess, run_command, wait, write_file }
 import ./devices {
   FakeValve, Manner, Recording, Valves, house_json, silent, start_supervisor, tell, with_valves,
@@ -1579,4 +1580,34 @@ test "--quiet-repeats changes no order and no exit code, and hides just the line
   expect quieted.orders == usual.orders
   expect quieted.exit_code == usual.exit_code and usual.exit_code is not none
   expect quieted.lines == without_repeats(usual.lines, window_ms)
+}
+
+fn signal_at(process: HostProcess, at: Int, signal: unix.SignalKind) {
+  play([], until: at)
+  process.signal(signal)
+}
+
+test "the main gets its order on time after Ctrl-\\ or Ctrl-Z" {
+  (signal, code) = each<(unix.SignalKind, Int?)>((:quit, 0), (:tstp, none))
+  in_house(() => with_valves(laundry: silent, options: brisk, process => {
+    play(washer_reports([1]), until: 1)
+    signal_at(process, 50, signal)
+    wait(1s)
+    expect order_times(:main, Valves.start()) == [201]
+    expect process.exit_code() == code
+  }))
+}
+
+test "Ctrl-Z prints nothing and leaves it watching, and Ctrl-\\ stops it" {
+  in_house(() => with_valves(options: brisk, process => {
+    signal_at(process, 50, :tstp)
+    play([(300, "leak sink")], until: 300)
+    signal_at(process, 500, :quit)
+    expect process.wait_for_exit(1ms) == 0
+    expect order_times(:kitchen, Valves.start()) == [300]
+    expect timeline(process)
+      == usual_lines(300, "kitchen", "sink", 1)
+        + ["500 stopping, with 0 closures to see through", "500 stopped"]
+    expect process.stderr() == ""
+  }))
 }

@@ -62,7 +62,10 @@ def write_house(branch_count):
 @contextlib.contextmanager
 def program(timeout, stdout, stderr, options=()):
     command = [os.environ["PROGRAM"], "house.json", "--timeout", timeout, *options]
-    with subprocess.Popen(command, stdout=stdout, stderr=stderr, text=True) as process:
+    # It has its own group, as a shell's job does, since an orphaned group never sees SIGTSTP.
+    with subprocess.Popen(
+        command, stdout=stdout, stderr=stderr, text=True, process_group=0
+    ) as process:
         try:
             yield process
         finally:
@@ -275,6 +278,24 @@ def a_thousand_puddles_each_print_once_but_hide_no_alarm():
         assert process.returncode == 1 and errors == lines[-1] + "\n", errors
 
 
+def no_key_keeps_the_main_from_its_order():
+    for key in (signal.SIGTSTP, signal.SIGQUIT, signal.SIGINT):
+        with house(1, "500ms", stderr=subprocess.PIPE) as (process, main, branches):
+            tell(branches, "leak s0")
+            for _ in range(3):
+                assert next_order(branches)[0] == "v0"
+                process.send_signal(key)
+            assert confirm_next(main) == "main"
+            if key == signal.SIGTSTP:
+                lines = [process.stdout.readline() for _ in range(6)]
+                assert "v0: CLOSED the main valve" in lines[-1], lines
+                tell(branches, "leak s0")
+                assert confirm_next(branches) == "v0"
+                process.terminate()
+            _, errors = process.communicate(timeout=PATIENCE)
+            assert process.returncode == 0 and errors == "", errors
+
+
 a_stop_waits_for_the_main()
 a_leak_that_arrives_with_the_stop_is_not_lost()
 the_largest_garbled_report_closes_the_main()
@@ -288,3 +309,4 @@ troubles_go_to_both_streams_and_wait_for_a_slow_reader()
 messages_that_wait_through_a_freeze_count()
 a_thousand_dead_branches_are_each_reported_once()
 a_thousand_puddles_each_print_once_but_hide_no_alarm()
+no_key_keeps_the_main_from_its_order()
