@@ -3,6 +3,7 @@ import io
 import net
 import settings
 import sockets
+import unix
 import ./health { Schedule }
 import ./house { House, HouseFile }
 import ./output
@@ -28,6 +29,10 @@ Options is cli.Cli {
   check_valves as "--check-valves TIME",
   check_sensors as "--check-sensors TIME",
   quiet_repeats as "--quiet-repeats TIME"
+}
+
+spec fn is_caught(signal: unix.SignalKind) -> Bool {
+  any Signals.open_queue(these) returned _ { these.has(signal) }
 }
 
 fn main() -> u8 {
@@ -56,6 +61,15 @@ fn main() -> u8 {
   // The exit code is 1 just when there was an alarm.
   claim (result == 1) == (watch.run returned :alarm_raised)
   claim never uses supervisor.Supervisor.check_deadline except [watch.run]
+
+  // From before a leak can reach it, no key or request to stop has its usual effect.
+  claim before net.listen_udp(_, _) {
+    is_caught(:int)
+      and is_caught(:quit)
+      and is_caught(:tstp)
+      and is_caught(:term)
+      and is_caught(:hup)
+  }
 
   // It can't just return. Once it has its socket, it does keep watch.
   claim cli.read<Options> called

@@ -1525,14 +1525,24 @@ fn is_latest_a_repeat(lines: [Text], branch: Str, window: Int) -> Bool {
 // What a run did. Each order is its time, its valve and its number.
 data Run { orders: List<Text>, lines: List<Text>, exit_code: Int? }
 
-// The messages go on after the stop.
-fn record_run(manners: [Manner], options: Str, messages: [(Int, Text)], stop_at: Int) -> Run {
+// The messages go on after a stop.
+fn record_run(
+  manners: [Manner],
+  options: Str,
+  messages: [(Int, Text)],
+  signals: [(Int, unix.SignalKind)],
+) -> Run {
   var run: Run? = none
   with Valves = Recording.new() {
     in_house(() => with_valves(manners[0], manners[1], manners[2], options, process => {
-      play(messages.filter(message => message.0 < stop_at), until: stop_at)
-      process.signal(:term)
-      play(messages.filter(message => message.0 >= stop_at), until: 60_000)
+      var now = 0
+      for (at, signal) in signals {
+        play(messages.filter(message => now <= message.0 < at), until: at)
+        process.signal(signal)
+        now = at
+      }
+
+      play(messages.filter(message => message.0 >= now), until: 60_000)
       orders = FakeValve.all.flat_map(valve => Valves.heard_by(valve)).map(heard => {
         number = heard.id.cut('-').1 else panic("an id has two parts")
         "{(heard.at - Valves.start()).ms()} {heard.valve.name} {number}"
@@ -1575,8 +1585,9 @@ test "--quiet-repeats changes no order and no exit code, and hides just the line
 
   window_ms = 100 * (window + 1)
   stop_at = 100 * (now / 100 * (70 - stop_after) / 70) + 50
-  usual = record_run(manners, "--timeout 1s", messages, stop_at)
-  quieted = record_run(manners, "--timeout 1s --quiet-repeats {window_ms}ms", messages, stop_at)
+  usual = record_run(manners, "--timeout 1s", messages, [(stop_at, :term)])
+  quieted =
+    record_run(manners, "--timeout 1s --quiet-repeats {window_ms}ms", messages, [(stop_at, :term)])
   expect quieted.orders == usual.orders
   expect quieted.exit_code == usual.exit_code and usual.exit_code is not none
   expect quieted.lines == without_repeats(usual.lines, window_ms)
@@ -1610,4 +1621,35 @@ test "Ctrl-Z prints nothing and leaves it watching, and Ctrl-\\ stops it" {
         + ["500 stopping, with 0 closures to see through", "500 stopped"]
     expect process.stderr() == ""
   }))
+}
+
+// What a terminal or a service manager may send, and whether that asks for a stop.
+table Interruption | signal: unix.SignalKind | stops: Bool {
+  ctrl_c           | :int                    | true
+  ctrl_backslash   | :quit                   | true
+  ctrl_z           | :tstp                   | false
+  hang_up          | :hup                    | true
+  resize           | :winch                  | false
+  resume           | :cont                   | false
+  terminate        | :term                   | true
+}
+
+test "whatever keys are pressed, a run is the same as with a SIGTERM for each that asks for a stop" (
+  quirks: [Quirk; 3],  // by valve
+  leaks: [(Tenths, Wet); 4],
+  keys: [(Tenths, Interruption); 4],
+) {
+  // Each event has its own millisecond in the tenth, since a tie could go either way in each run.
+  messages = List.filled_by(4, at => (100 * leaks[at].0 + at + 1, leaks[at].1.report)).sorted()
+  presses =
+    List.filled_by(4, at => (100 * keys[at].0 + at + 50, keys[at].1)).sorted_by(((at, _)) => at)
+  var signals = List<(Int, unix.SignalKind)>(), stops = List<(Int, unix.SignalKind)>()
+  for (at, key) in presses {
+    signals.push((at, key.signal))
+    if key.stops { stops.push((at, :term)) }
+  }
+
+  manners = quirks.map(quirk => quirk.manner())
+  expect record_run(manners, "--timeout 1s", messages, signals)
+    == record_run(manners, "--timeout 1s", messages, stops)
 }
