@@ -1,10 +1,7 @@
 # Notes
 
 ## Open questions
-- Should a repeat print its `ALARM` line? The ticket for `--quiet-repeats` hides every line of a repeat
-  that begins with its branch's name, except the main's `CLOSED`, and the alarm begins that way too.
-  But the ticket doesn't name rule 3, and the water may be running with neither valve answering. So
-  the alarm is printed as usual, on both streams, and the exit code is 1.
+None.
 
 ## Rules that must always hold
 1. When a listed sensor sends a well-formed report, the valve of its own branch is ordered closed
@@ -28,6 +25,7 @@
     trouble begins or ends.
 13. With or without `--quiet-repeats`, the same valves get the same orders at the same times.
 14. A closure that isn't a repeat prints all of its lines.
+15. Ctrl-C, Ctrl-\\ and Ctrl-Z never delay or abandon a closure.
 
 ## Other rules
 - Reports from a branch whose closure is pending join it, print nothing and leave its timers alone.

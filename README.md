@@ -30,9 +30,13 @@ Each event is a line on standard output, unless you [quiet the repeats](#quietin
 Alarms, and `TROUBLE` and `OK` lines, go to standard error too, in case the first is stuck or broken,
 so a terminal shows them twice.
 
-Ctrl-C, SIGTERM or SIGHUP asks the command to stop, and it first sees every pending closure through,
-along with leaks that begin meanwhile. A second signal doesn't hurry it. With the defaults, a closure
-takes up to about 30 s, so have a service manager wait.
+Ctrl-C, Ctrl-\\ (SIGQUIT), SIGTERM or SIGHUP asks the command to stop, and it first sees every pending
+closure through, along with leaks that begin meanwhile. A second signal doesn't hurry it. With the
+defaults, a closure takes up to about 30 s, so have a service manager wait.
+
+Ctrl-Z (SIGTSTP) does nothing. But **a terminal with `tostop` set suspends a background run** as soon as
+it prints, and no valve is closed while it's suspended. Run `stty -tostop` first, or send both streams
+to a file.
 
 | Exit code | Meaning |
 |-|-|

@@ -77,19 +77,26 @@ fn main() -> u8 {
 
   options = cli.read<Options>("leakguard") catch e { return cli.report(e) }
   house = load_house() catch e { return io.report(2, "leakguard: {e}") }
-  socket = net.listen_udp(house.listen_host, house.listen_port) catch e {
+  policy = Policy { attempts: options.tries, timeout: options.timeout }
+  schedule = Schedule { valves: options.check_valves, sensors: options.check_sensors }
+  (outcome, was_printed) = catch_signals(stops => {
+    socket = net.listen_udp(house.listen_host, house.listen_port)
+    output.print_during(
+      () => watch.run(house, socket, stops, policy, schedule, options.quiet_repeats)
+    )
+  }) catch e {
     return io.report(2, "leakguard: {e}")
   }
 
-  policy = Policy { attempts: options.tries, timeout: options.timeout }
-  schedule = Schedule { valves: options.check_valves, sensors: options.check_sensors }
-  (outcome, was_printed) = sockets.receive_signals([:int, :term, :hup], signals => {
-    output.print_during(
-      () => watch.run(house, socket, signals, policy, schedule, options.quiet_repeats)
-    )
-  })
-
   exit_code(outcome, was_printed)
+}
+
+// Gives `work` the signals that ask for a stop.
+fn catch_signals<R: Owned, E>(work: fn(sockets.SignalQueue) -> R fails E) -> R {
+  // Nobody reads this queue, so Ctrl-Z does nothing. It's never released, or either key could still
+  // take effect between the end of `work` and the exit. Stet drops a repeat of the others there.
+  _ = Signals.open_queue([:tstp, :quit]) else panic("main's own task can catch these")
+  sockets.receive_signals([:int, :quit, :term, :hup], work)
 }
 
 table exit_code(outcome: watch.Outcome, was_printed: Bool) -> u8 {

@@ -296,6 +296,16 @@ def no_key_keeps_the_main_from_its_order():
             assert process.returncode == 0 and errors == "", errors
 
 
+def a_key_held_up_to_the_exit_changes_nothing():
+    for key in (signal.SIGTSTP, signal.SIGQUIT):
+        with house(1, "5s") as (process, _, _):
+            process.send_signal(signal.SIGQUIT)
+            give_up = time.monotonic() + PATIENCE
+            while process.poll() is None and time.monotonic() < give_up:
+                process.send_signal(key)
+            assert process.returncode == 0, (key, process.returncode)
+
+
 a_stop_waits_for_the_main()
 a_leak_that_arrives_with_the_stop_is_not_lost()
 the_largest_garbled_report_closes_the_main()
@@ -310,3 +320,4 @@ messages_that_wait_through_a_freeze_count()
 a_thousand_dead_branches_are_each_reported_once()
 a_thousand_puddles_each_print_once_but_hide_no_alarm()
 no_key_keeps_the_main_from_its_order()
+a_key_held_up_to_the_exit_changes_nothing()
