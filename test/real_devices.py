@@ -306,6 +306,34 @@ def a_key_held_up_to_the_exit_changes_nothing():
             assert process.returncode == 0, (key, process.returncode)
 
 
+def order_once_listening(valve, report):
+    """Repeats the report until it gets an order, for a program whose first line can't be read."""
+    give_up = time.monotonic() + PATIENCE
+    while not select.select([valve], [], [], 0.05)[0]:
+        assert time.monotonic() < give_up
+        tell(valve, report)
+    return next_order(valve)
+
+
+def a_new_copy_can_start_while_the_last_lines_wait():
+    main, branches = write_house(2)
+    with program("1s", broken_stream("full pipe"), None, ("--tries", "2")) as first:
+        assert order_once_listening(branches, "leak s0")[0] == "v0"
+        first.terminate()
+        with program("1s", subprocess.DEVNULL, subprocess.DEVNULL) as second:
+            assert second.wait(PATIENCE) == 2
+        assert next_order(branches)[0] == "v0"
+        name, order_id = next_order(main)
+        ended = time.monotonic()
+        tell(main, f"closed {name} {order_id}")
+        time.sleep(0.5)
+        with program("5s", subprocess.PIPE, None) as third:
+            assert "watching for leaks" in third.stdout.readline()
+            tell(branches, "leak s1")
+            assert confirm_next(branches) == "v1"
+        assert first.wait(PATIENCE) == 3 and time.monotonic() - ended > 4.9
+
+
 a_stop_waits_for_the_main()
 a_leak_that_arrives_with_the_stop_is_not_lost()
 the_largest_garbled_report_closes_the_main()
@@ -321,3 +349,4 @@ a_thousand_dead_branches_are_each_reported_once()
 a_thousand_puddles_each_print_once_but_hide_no_alarm()
 no_key_keeps_the_main_from_its_order()
 a_key_held_up_to_the_exit_changes_nothing()
+a_new_copy_can_start_while_the_last_lines_wait()
