@@ -86,17 +86,21 @@ pub fn with_valves(
 }
 
 pub fn start_supervisor(options: Str = quick) -> HostProcess {
+  earlier = times_listened()
   process = start_command("house.json {options}")
   Valves.note_start(Clock.monotonic())
 
   // Checks are timed from the start, so this returns as soon as it can.
-  while not process.stdout().contains("watching for leaks") {
+  while times_listened() == earlier {
     expect Clock.monotonic() < Valves.start() + 1s
     wait(1ms)
   }
 
   process
 }
+
+// This doesn't go by the command's first line, since its output may be stuck.
+fn times_listened() -> Int { Udp.listen.calls.count(call => call.args.port == 7400) }
 
 fn play_valve(valve: FakeValve, manner: Manner) {
   socket = net.listen_udp("127.0.0.1", valve.port) catch _ { panic("a valve's port is taken") }

@@ -1653,3 +1653,59 @@ test "whatever keys are pressed, a run is the same as with a SIGTERM for each th
   expect record_run(manners, "--timeout 1s", messages, signals)
     == record_run(manners, "--timeout 1s", messages, stops)
 }
+
+// Standard output, with a reader that takes nothing until this long after the start.
+data LateReader { away_for: Duration }
+
+LateReader is Stdout {
+  forward write, flush
+
+  fn write_unbuffered(self, data: [u8], more_ms: Int) -> Stdout.write_unbuffered {
+    time_left = Valves.start() + @away_for - Clock.monotonic()
+    if time_left > 0s and tasks.sleep(time_left) is not :woke { return :canceled }
+    Stdout.write_unbuffered(data, more_ms)
+  }
+}
+
+fn is_port_free() -> Bool {
+  _ = net.listen_udp("127.0.0.1", 7400) catch _ { return false }
+  true
+}
+
+test "the port is free just when it's stopping and its last closure has ended" (
+  laundry: Quirk,
+  main_valve: Quirk,
+  stop_after: Tenths,
+  lag: Lag,
+  reader_away: Tenths,
+) {
+  // A late answer may end the closure while a retry is still on its way out.
+  each_try = 100 * lag + 1000
+  var ends_at = 10
+  for quirk in [laundry, main_valve] {
+    answer = quirk.delay.map(delay => each_try * quirk.misses + 100 * lag + delay.ms())
+    if answer is some(after) and after < 3 * each_try {
+      ends_at += after
+      break
+    }
+
+    ends_at += 3 * each_try
+  }
+
+  stop_at = 100 * stop_after + 50
+  with Udp = SlowHost { per_order: 100ms * lag },
+      Stdout = LateReader { away_for: 1s * reader_away } {
+    in_house(() => with_valves(main_valve.manner(), laundry.manner(), process => {
+      play(washer_reports([10]), until: stop_at)
+      expect not is_port_free()
+      process.signal(:term)
+      if stop_at < ends_at {
+        play([], until: ends_at - 1)
+        expect not is_port_free()
+      }
+
+      play([], until: max(stop_at, ends_at) + 1)
+      expect is_port_free()
+    }))
+  }
+}
