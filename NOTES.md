@@ -26,6 +26,7 @@ None.
 13. With or without `--quiet-repeats`, the same valves get the same orders at the same times.
 14. A closure that isn't a repeat prints all of its lines.
 15. Ctrl-C, Ctrl-\\ and Ctrl-Z never delay or abandon a closure.
+16. Once it's stopping and its last closure has ended, the port is free at once, and not before.
 
 ## Other rules
 - Reports from a branch whose closure is pending join it, print nothing and leave its timers alone.
@@ -56,6 +57,7 @@ None.
 - A valve's timeout counts from when its order or its check has left.
 - An order that can't be sent within the timeout is reported, and uses up a try. So does a check, but
   without a line. Either way the next try waits for that timeout.
+- A retry that's still on its way out when a stop's last closure ends is reported as not sent.
 - `ready` counts only for the pending check with that valve and ID, and any other is ignored without a
   line, with or without `--check-valves`. One whose ID isn't two numbers and a dash is unreadable, as
   a `closed` is.

@@ -32,7 +32,8 @@ so a terminal shows them twice.
 
 Ctrl-C, Ctrl-\\ (SIGQUIT), SIGTERM or SIGHUP asks the command to stop, and it first sees every pending
 closure through, along with leaks that begin meanwhile. A second signal doesn't hurry it. With the
-defaults, a closure takes up to about 30 s, so have a service manager wait.
+defaults, a closure takes up to about 30 s, so have a service manager wait. As soon as the last one has
+ended, the port is free for a new copy, though the last lines may wait 5 s more for a slow reader.
 
 Ctrl-Z (SIGTSTP) does nothing. But **a terminal with `tostop` set suspends a background run** as soon as
 it prints, and no valve is closed while it's suspended. Run `stty -tostop` first, or send both streams
@@ -199,6 +200,7 @@ The event loop (src/watch.stet), which waits for an event and then does what's d
   socket failed.
 - A signal that the loop receives begins a stop, and nothing else does but a failed socket. The loop
   returns only once it's stopping and no closure is pending, and starts no round after that.
+- It closes the socket after that, and not before. That it does so at once is only tested.
 
 ### Where the proofs stop
 

@@ -62,8 +62,8 @@ spec fn Watcher.has_noted_alarms(self, earlier: Watcher) -> Bool {
     and (not has_raised_alarm() or Output.add(urgency: :alarm) called)
 }
 
-// Runs until a signal has asked it to stop and every closure has ended. A signal is just another
-// event, and cancels nothing.
+// Runs until a signal has asked it to stop and every closure has ended, and then closes the socket.
+// A signal is just another event, and cancels nothing.
 pub fn run(
   house: House,
   socket: net.Socket,
@@ -82,6 +82,10 @@ pub fn run(
   claim never uses Health.check_deadlines except [Watcher.run_round]
   claim never uses Repeats.note_start except [Watcher.handle_datagram]
   claim never uses Repeats.note_confirmation except [Watcher.handle_datagram]
+
+  // It gives up its port, but only once its last closure has ended.
+  claim Udp.close called
+  claim before Udp.close(_) { Watcher.run_until_stopped returned _ }
 
   // No check has an order's id.
   claim every Health.new(_, _, _, ours) returned _ {
@@ -104,7 +108,12 @@ pub fn run(
       max_tasks: tasks.unlimited,
       start_sending => {
         _ = tasks.all(
-          () => watcher.run_until_stopped(socket, signals, start_sending),
+          () => {
+            watcher.run_until_stopped(socket, signals, start_sending)
+
+            // A new copy mustn't wait for the last lines, or for a retry that's still being sent.
+            Udp.close(socket)
+          },
           () => send_checks(house, socket, policy.timeout),
         )
       },
