@@ -1709,3 +1709,68 @@ test "the port is free just when it's stopping and its last closure has ended" (
     }))
   }
 }
+
+fn leak_lines(lines: [Text]) -> List<Text> { lines.filter(line => line.contains(": LEAK at ")) }
+
+fn tub_reports(times: [Int]) -> List<(Int, Text)> { times.map(at => (at, "leak tub")) }
+
+test "a second wet sensor is named, though its reports only ever join the first one's closures" {
+  in_house(
+    () => with_valves(laundry: Manner { delays: [300ms] }, options: "--timeout 5s", process => {
+      play((washer_reports([1, 500]) + tub_reports([100, 600])).sorted(), until: 1000)
+      expect order_times(:laundry, Valves.start()) == [1, 500]
+      expect leak_lines(timeline(process)) == [
+        "1 laundry: LEAK at washer",
+        "100 laundry: LEAK at tub",
+        "500 laundry: LEAK at washer",
+        "600 laundry: LEAK at tub",
+      ]
+    })
+  )
+}
+
+test "a sensor that joins is named once in a closure, and with --quiet-repeats only after a gap" {
+  (option, printed, named_at) = each<(Str, List<Int>, List<Int>)>(
+    (" --quiet-repeats 700ms", [1], [600, 2100]),
+    ("", [1, 2, 3, 4, 5], [600, 1100, 2100]),
+  )
+  times = [1, 500, 1000, 1500, 2000]
+  var expected = named_at.map(at => "{at} laundry: LEAK at tub") + printed.flat_map(number => {
+    at = times[number - 1]
+    usual_lines(at, "laundry", "washer", number)[..2]
+      + ["{at + 300} laundry: CLOSED the laundry valve (order {number})"]
+  })
+
+  expected.sort_by(line => line.cut(' ').0.to_int() else panic("a line begins with its time"))
+  options = "--timeout 5s --tries 2{option}"
+  in_house(() => with_valves(laundry: Manner { delays: [300ms] }, options: options, process => {
+    play((washer_reports(times) + tub_reports([600, 700, 1100, 2100])).sorted(), until: 2500)
+    expect timeline(process) == expected
+    expect order_times(:laundry, Valves.start()) == times
+    expect stop_at_once(process) == 0
+  }))
+}
+
+test "a listed sensor that joins is named during a stop and after the turn to the main" {
+  messages: List<(Int, Text)> = [
+    (1, "leak washer"),
+    (20, "leak attic"),
+    (60, "leak cellar"),
+    (150, "leak washer"),
+    (250, "leak tub"),
+  ]
+  run = record_run([silent, silent, silent], brisk, messages, [(170, :quit), (270, :tstp)])
+  expect leak_lines(run.lines) == [
+    "1 laundry: LEAK at washer",
+    "20 unlisted sensor: LEAK at attic",
+    "250 laundry: LEAK at tub",
+  ]
+  expect run.lines.filter_map(
+    line => line.strip_suffix(" never answered. SHUT OFF THE WATER BY HAND.")
+  )
+    == [
+      "220 unlisted sensor: ALARM: the main valve (order 2)",
+      "401 laundry: ALARM: the main valve (order 3)",
+    ]
+  expect run.exit_code == 1
+}
