@@ -1493,14 +1493,19 @@ test "with the longest TIME, a puddle stays quiet" {
 }
 
 // A model of --quiet-repeats, which works from the timeline of a run without it.
-fn without_repeats(lines: [Text], window: Int) -> List<Text> {
+fn without_repeats(lines: [Text], reports: [(Int, Wet)], window: Int) -> List<Text> {
   var kept = List<Text>()
   for at, line in lines {
-    is_hidden = ["laundry", "kitchen"].any(branch => {
-      line.contains(" {branch}: ")
-        and not ["CLOSED the main", "ALARM", "still wet"].any(words => line.contains(words))
-        and is_latest_a_repeat(lines[..at + 1], branch, window)
-    })
+    now = time_of(line)
+    is_hidden = if line.cut_text(": LEAK at ").1 is some(sensor) and not is_start(lines, at) {
+      has_reported(reports, sensor, from: now - window + 1, until: now)
+    } else {
+      ["laundry", "kitchen"].any(branch => {
+        line.contains(" {branch}: ")
+          and not ["CLOSED the main", "ALARM", "still wet"].any(words => line.contains(words))
+          and is_latest_a_repeat(lines, at, branch, window)
+      })
+    }
 
     if not is_hidden { kept.push(line) }
   }
@@ -1508,11 +1513,19 @@ fn without_repeats(lines: [Text], window: Int) -> List<Text> {
   kept
 }
 
-fn is_latest_a_repeat(lines: [Text], branch: Str, window: Int) -> Bool {
-  own = lines.filter_map(line => {
-    (at, event) = line.cut_text(" {branch}: ")
-    (try at.to_int(), "{try event}")
-  })
+// Whether this is the LEAK line of a report that started a closure.
+fn is_start(lines: [Text], at: Int) -> Bool {
+  lines[at].contains(": LEAK at ") and lines[at + 1].contains(": closing ")
+}
+
+fn is_latest_a_repeat(lines: [Text], up_to: Int, branch: Str, window: Int) -> Bool {
+  var own = List<(Int, Text)>()
+  for at in 0..=up_to {
+    event = lines[at].cut_text(" {branch}: ").1 else continue
+    if is_start(lines, at) or not event.starts_with("LEAK") {
+      own.push((time_of(lines[at]), event))
+    }
+  }
 
   start = own.find_last_where(line => line.1.starts_with("LEAK")) else panic("a leak comes first")
   previous = own[..start].find_last_where(line => line.1 == own[start].1) else return false
@@ -1556,13 +1569,37 @@ fn record_run(
 }
 
 // The first two are well-formed reports from the same sensor.
-table Wet | report: Text {
-  washer  | "leak washer"
-  padded  | " leak washer\n"
-  tub     | "leak tub"
-  sink    | "leak sink"
-  attic   | "leak attic"
-  garbled | "leak washer now"
+table Wet | report: Text      | sensor: Text | zone: Text {
+  washer  | "leak washer"     | "washer"     | "laundry"
+  padded  | " leak washer\n"  | "washer"     | "laundry"
+  tub     | "leak tub"        | "tub"        | "laundry"
+  sink    | "leak sink"       | "sink"       | "kitchen"
+  attic   | "leak attic"      | "attic"      | "unlisted sensor"
+  garbled | "leak washer now" | "washer now" | "unlisted sensor"
+}
+
+fn Wet.is_listed(self) -> Bool { @zone != "unlisted sensor" }
+
+fn Wet.leak_line(self, at: Int) -> Text { "{at} {@zone}: LEAK at {@sensor}" }
+
+// Each report has its own millisecond in the tenth, since a tie could go either way in each run.
+fn space_out(script: [(Tenths, Wet)]) -> List<(Int, Wet)> {
+  var reports = List<(Int, Wet)>(), now = 0
+  for (gap, wet) in script {
+    now += 100 * (gap / 2) + 2
+    reports.push((now, wet))
+  }
+
+  reports
+}
+
+fn time_of(line: Str) -> Int {
+  line.cut(' ').0.to_int() else panic("a line begins with its time")
+}
+
+// Whether the sensor reported at `from` or later, and before `until`.
+fn has_reported(reports: [(Int, Wet)], sensor: Str, from: Int, until: Int) -> Bool {
+  reports.any(((at, wet)) => wet.sensor == sensor and from <= at < until)
 }
 
 test "--quiet-repeats changes no order and no exit code, and hides just the lines that a model does" (
@@ -1576,21 +1613,16 @@ test "--quiet-repeats changes no order and no exit code, and hides just the line
   manners[1].asleep_from = 200ms * asleep.0
   manners[1].asleep_for = 200ms * asleep.1
 
-  // Each report has its own millisecond in the tenth, since a tie could go either way in each run.
-  var messages = List<(Int, Text)>(), now = 0
-  for (gap, wet) in script {
-    now += 100 * (gap / 2) + 2
-    messages.push((now, wet.report))
-  }
-
+  reports = space_out(script)
+  messages = reports.map(((at, wet)) => (at, wet.report))
   window_ms = 100 * (window + 1)
-  stop_at = 100 * (now / 100 * (70 - stop_after) / 70) + 50
+  stop_at = 100 * (reports[13].0 / 100 * (70 - stop_after) / 70) + 50
   usual = record_run(manners, "--timeout 1s", messages, [(stop_at, :term)])
   quieted =
     record_run(manners, "--timeout 1s --quiet-repeats {window_ms}ms", messages, [(stop_at, :term)])
   expect quieted.orders == usual.orders
   expect quieted.exit_code == usual.exit_code and usual.exit_code is not none
-  expect quieted.lines == without_repeats(usual.lines, window_ms)
+  expect quieted.lines == without_repeats(usual.lines, reports, window_ms)
 }
 
 fn signal_at(process: HostProcess, at: Int, signal: unix.SignalKind) {
@@ -1741,7 +1773,7 @@ test "a sensor that joins is named once in a closure, and with --quiet-repeats o
       + ["{at + 300} laundry: CLOSED the laundry valve (order {number})"]
   })
 
-  expected.sort_by(line => line.cut(' ').0.to_int() else panic("a line begins with its time"))
+  expected.sort_by(line => time_of(line))
   options = "--timeout 5s --tries 2{option}"
   in_house(() => with_valves(laundry: Manner { delays: [300ms] }, options: options, process => {
     play((washer_reports(times) + tub_reports([600, 700, 1100, 2100])).sorted(), until: 2500)
@@ -1773,4 +1805,51 @@ test "a listed sensor that joins is named during a stop and after the turn to th
       "401 laundry: ALARM: the main valve (order 3)",
     ]
   expect run.exit_code == 1
+}
+
+// When the zone's closure began, if one begins at `now` or is pending then.
+fn closure_start(lines: [Text], zone: Str, now: Int) -> Int? {
+  start =
+    try lines.find_last_where(line => time_of(line) <= now and line.contains("{zone}: closing"))
+  has_ended = lines[start..].any(line => {
+    time_of(line) < now and (line.contains("{zone}: CLOSED") or line.contains("{zone}: ALARM"))
+  })
+
+  if has_ended { none } else { time_of(lines[start]) }
+}
+
+test "each closure names the sensor that started it, and once each listed one that joined it" (
+  quirks: [Quirk; 3],  // by valve
+  script: [(Tenths, Wet); 14],
+  stop_after: Tenths,
+) {
+  reports = space_out(script)
+  messages = reports.map(((at, wet)) => (at, wet.report))
+  stop = (500 * stop_after + 50, unix.SignalKind.term)
+  run = record_run(quirks.map(quirk => quirk.manner()), "--timeout 1s", messages, [stop])
+  named = reports.filter(((at, wet)) => {
+    start = closure_start(run.lines, wet.zone, at) else return false
+    start == at
+      or (wet.is_listed() and not has_reported(reports, wet.sensor, from: start, until: at))
+  })
+
+  expect leak_lines(run.lines) == named.map(((at, wet)) => wet.leak_line(at))
+}
+
+test "a listed sensor's first report is named, whatever is pending and however quiet the run" (
+  quirks: [Quirk; 3],  // by valve
+  script: [(Tenths, Wet); 8],
+  stop_after: Tenths,
+  is_quiet: Bool,
+) {
+  reports = space_out(script)
+  messages = reports.map(((at, wet)) => (at, wet.report))
+  options = "--timeout 1s" + if is_quiet { " --quiet-repeats 1h" } else { "" }
+  stop = (200 * stop_after + 50, unix.SignalKind.term)
+  run = record_run(quirks.map(quirk => quirk.manner()), options, messages, [stop])
+  stopped_at = time_of(run.lines.last() else panic("it has stopped"))
+  for (at, wet) in reports {
+    is_first = not has_reported(reports, wet.sensor, from: 0, until: at)
+    if wet.is_listed() and is_first and at < stopped_at { expect run.lines.has(wet.leak_line(at)) }
+  }
 }
