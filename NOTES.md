@@ -24,19 +24,23 @@ None.
 12. A stop drops pending checks, and never waits for one. From then on no check is sent, and no
     trouble begins or ends.
 13. With or without `--quiet-repeats`, the same valves get the same orders at the same times.
-14. A closure that isn't a repeat prints all of its lines.
+14. A closure that isn't a repeat prints all of its own lines. A joining sensor's `LEAK` line isn't one.
 15. Ctrl-C, Ctrl-\\ and Ctrl-Z never delay or abandon a closure.
 16. Once it's stopping and its last closure has ended, the port is free at once, and not before.
+17. A listed sensor's first well-formed report in a run always gets a `LEAK` line with its name, unless
+    that's left out for a slow reader.
 
 ## Other rules
-- Reports from a branch whose closure is pending join it, print nothing and leave its timers alone.
+- Reports from a branch whose closure is pending join it, and leave its orders and timers alone.
+- A sensor that has joined a closure without a line isn't named later in that closure. Its previous
+  report is any well-formed one, whether that started a closure, joined one or was `still wet`.
 - Outside a stop, a report that comes after a closure has ended starts a new one, since someone may
   have reopened the valve. So a wet sensor with dead valves repeats the alarm.
 - With `--quiet-repeats TIME`, a closure is a *repeat* if a listed sensor's well-formed report starts
   it less than TIME after the branch valve confirmed the last closure that the same sensor started.
   That one may have been a repeat too. Times count from when the command read each message.
-- A repeat prints only the main's `CLOSED` line or its `ALARM`. Lines for ignored messages, failed
-  sends, troubles and stopping, including `still wet`, aren't the closure's, and are printed as usual.
+- A repeat prints only the main's `CLOSED` line or its `ALARM`. Lines for joining sensors, ignored
+  messages, failed sends, troubles and stopping, including `still wet`, aren't the closure's.
 - A report that joins a closure counts for nothing toward a repeat, and a repeat stays quiet even if
   another sensor's report joins it.
 - During a stop, each sensor starts at most one more closure, so each one that newly gets wet can add

@@ -30,6 +30,11 @@ Each event is a line on standard output, unless you [quiet the repeats](#quietin
 Alarms, and `TROUBLE` and `OK` lines, go to standard error too, in case the first is stuck or broken,
 so a terminal shows them twice.
 
+A report that comes while its branch's closure is pending joins that closure, and changes no order or
+timer. A listed sensor that joins gets its usual `LEAK` line, once in each closure, even during a stop
+or after the turn to the main. **Unlisted sensors and garbled reports share one closure, and join it
+without a line**, so only the one that started it is named.
+
 Ctrl-C, Ctrl-\\ (SIGQUIT), SIGTERM or SIGHUP asks the command to stop, and it first sees every pending
 closure through, along with leaks that begin meanwhile. A second signal doesn't hurry it. With the
 defaults, a closure takes up to about 30 s, so have a service manager wait. As soon as the last one has
@@ -63,6 +68,9 @@ A repeat sends its orders as usual, since someone may have reopened the valve. O
 only `CLOSED the main valve`, or **the `ALARM` if the main stays silent too**. After either, that
 sensor's next closure prints everything. The lines for ignored messages, failed sends, troubles and
 stopping, including `still wet`, are printed as usual.
+
+A listed sensor that joins a closure is named even in a repeat. But with this option it isn't named, in
+any closure that it joins, if its previous well-formed report was read less than TIME before.
 
 ## Finding dead devices
 
@@ -177,10 +185,15 @@ The repeats (src/repeats.stet and src/watch.stet):
   clock is read as each message is handled.
 - No closure is a repeat without the option, and an unlisted sensor's or a garbled report's never is.
 - An alarm or a `still wet` is never hidden.
-- A closure that isn't a repeat prints all of its lines, and a repeat only the main's `CLOSED` or its
+- A closure that isn't a repeat prints all of its own lines, and a repeat only the main's `CLOSED` or its
   alarm. That's proved for the `no answer` and `out of tries` lines. For `LEAK`, the first `closing`
   and `CLOSED`, it's only tested.
 - All that's proved here of orders and alarms holds with or without the option.
+
+The joins (src/joins.stet and src/watch.stet):
+- A report that joins a closure is given a `LEAK` line just when it's a listed sensor's, that sensor
+  hasn't started or joined this closure, and `--quiet-repeats` doesn't find its previous report less
+  than TIME old. That the line then reaches the output is only tested.
 
 The event loop (src/watch.stet), which waits for an event and then does what's due, in rounds:
 - It runs whenever the socket could be opened.
@@ -233,8 +246,8 @@ queues take all that they're given.
 
 They run the whole command on a simulated network, with generated houses and datagrams, with valves
 that answer late, twice or never, on a slow machine, and with sends, sockets and output that fail.
-Sensors' troubles and valves' checks are compared with plain models. Generated runs are played with and
-without `--quiet-repeats`, and a model says which lines may differ.
+Sensors' troubles, valves' checks and `LEAK` lines are compared with plain models. Generated runs are
+played with and without `--quiet-repeats`, and a model says which lines may differ.
 test/real_devices.py runs the built program with real sockets and signals, with the largest datagram,
 under a flood, with its output slow, with either stream stuck, closed or full, with a thousand
 closures pending, with a thousand dead branches, with a thousand puddles, and frozen while its devices

@@ -6,6 +6,7 @@ import sockets
 import unix
 import ./health { Schedule }
 import ./house { House, HouseFile }
+import ./joins
 import ./output
 import ./repeats
 import ./supervisor { Attempts, Policy }
@@ -53,8 +54,12 @@ fn main() -> u8 {
     }
   }
 
-  // So do the repeats.
+  // So do the repeats and the joins.
   claim before repeats.Repeats.new(given) {
+    any cli.read<Options>(_) returned asked { given == asked.quiet_repeats }
+  }
+
+  claim before joins.Joins.new(given) {
     any cli.read<Options>(_) returned asked { given == asked.quiet_repeats }
   }
 

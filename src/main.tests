@@ -1451,12 +1451,14 @@ test "a repeat that no valve confirms still raises its alarm" {
   }))
 }
 
-test "a report that joins a closure prints nothing, and counts for nothing toward a repeat" {
+test "a report that joins a closure counts for nothing toward a repeat" {
   in_house(() => with_valves(laundry: Manner { delays: [50ms] }, options: quiet, process => {
     reports = washer_reports([100, 200]) + [(120, "leak tub"), (220, "leak tub"), (300, "leak tub")]
     play((reports + washer_reports([320])).sorted(), until: 2000)
     expect order_times(:laundry, Valves.start()) == [100, 200, 300]
-    expect timeline(process)[3..] == [
+    expect timeline(process)[2..] == [
+      "120 laundry: LEAK at tub",
+      "150 laundry: CLOSED the laundry valve (order 1)",
       "300 laundry: LEAK at tub",
       "300 laundry: closing the laundry valve (order 3)",
       "350 laundry: CLOSED the laundry valve (order 3)",

@@ -8,6 +8,7 @@ import system
 import tasks
 import ./health { Health, Schedule }
 import ./house { House }
+import ./joins { Joins }
 import ./output { Output }
 import ./protocol { Check, Order }
 import ./repeats { Repeats }
@@ -46,6 +47,7 @@ type Watcher {
   supervisor: Supervisor,
   health: Health,
   repeats: Repeats,
+  joins: Joins,
   unsent: List<Order> = [],
   outcome: Outcome = :no_alarm,
 }
@@ -82,6 +84,7 @@ pub fn run(
   claim never uses Health.check_deadlines except [Watcher.run_round]
   claim never uses Repeats.note_start except [Watcher.handle_datagram]
   claim never uses Repeats.note_confirmation except [Watcher.handle_datagram]
+  claim never uses Joins.note_report except [Watcher.handle_datagram]
 
   // It gives up its port, but only once its last closure has ended.
   claim Udp.close called
@@ -100,6 +103,7 @@ pub fn run(
     // With a number of their own, checks never share an id with an order.
     health: Health(house, schedule, policy, run: run_number + 1),
     repeats: Repeats(quiet_repeats),
+    joins: Joins(quiet_repeats),
   }
 
   with Receipts = queue.Queue<Receipt>.new(system.no_limit),
@@ -228,6 +232,7 @@ fn Watcher.run_until_stopped(
   claim never uses Watcher.handle_next_event except [Watcher.run_round]
   claim never uses Supervisor.new
   claim never uses Repeats.new
+  claim never uses Joins.new
 
   while not @supervisor.may_exit() { @run_round(socket, signals, start_sending) }
 }
@@ -437,9 +442,21 @@ fn Watcher.handle_datagram(edit self, datagram: [u8]) {
       and any Supervisor.confirm(_, order) returned ended { ended == zone and order.valve == valve }
   }
 
-  // Only a repeat leaves out its LEAK line, or its branch valve's CLOSED line.
+  // Joins are judged by each report, once, at the time that it's read.
+  claim Joins.note_report.calls.size == Supervisor.report_leak.calls.size
+  claim before Joins.note_report(_, zone, sensor, decision, now) {
+    Supervisor.report_leak(_, zone, sensor) returned decision and Clock.monotonic returned now
+  }
+
+  // Only a repeat leaves out its LEAK line, or its branch valve's CLOSED line. The only other LEAK
+  // lines are for sensors that join.
   claim every Supervisor.report_leak(_, zone, sensor) returned decision {
-    (report.leak(zone, sensor) called) == (decision is :start(_) and not @repeats.is_repeat(zone))
+    (report.leak(zone, sensor) called)
+      == if decision is :start(_) {
+        not @repeats.is_repeat(zone)
+      } else {
+        Joins.note_report returned true
+      }
   }
 
   claim after Supervisor.report_leak(_, zone, _) returned decision {
@@ -462,11 +479,13 @@ fn Watcher.handle_datagram(edit self, datagram: [u8]) {
       if sensor is :named(name) { @health.note_leak(name) }
       zone = @house.zone_of(sensor)
       decision = @supervisor.report_leak(zone, sensor)
+      now = Clock.monotonic()
       if decision is :start(_) {
-        @repeats.note_start(zone, sensor, Clock.monotonic())
+        @repeats.note_start(zone, sensor, now)
         if not @repeats.is_repeat(zone) { report.leak(zone, sensor) }
       }
 
+      if @joins.note_report(zone, sensor, decision, now) { report.leak(zone, sensor) }
       @carry_out(zone, decision)
     }
     :closed(order) => match @supervisor.confirm(order) {
