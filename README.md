@@ -193,7 +193,9 @@ The repeats (src/repeats.stet and src/watch.stet):
 The joins (src/joins.stet and src/watch.stet):
 - A report that joins a closure is given a `LEAK` line just when it's a listed sensor's, that sensor
   hasn't started or joined this closure, and `--quiet-repeats` doesn't find its previous report less
-  than TIME old. That the line then reaches the output is only tested.
+  than TIME old.
+- A listed sensor's first well-formed report in a run is always given a `LEAK` line, whatever is
+  pending, with or without `--quiet-repeats`, and during a stop too.
 
 The event loop (src/watch.stet), which waits for an event and then does what's due, in rounds:
 - It runs whenever the socket could be opened.

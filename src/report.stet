@@ -7,7 +7,11 @@ import ./supervisor { Decision, Zone }
 
 pub fn started(host: Str, port: Int) { say("watching for leaks on {host}:{port}") }
 
-pub fn leak(zone: Zone, sensor: Sensor) { say("{label(zone)}: LEAK at {sensor}") }
+pub fn leak(zone: Zone, sensor: Sensor) {
+  claim Output.add called
+
+  say("{label(zone)}: LEAK at {sensor}")
+}
 
 pub fn decision(zone: Zone, decided: Decision) {
   match decided {

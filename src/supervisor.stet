@@ -45,7 +45,7 @@ pub type Supervisor {
   pub readonly pending: Map<Zone, Closure> = Map(),
   pub readonly is_stopping: Bool = false,
   // These sensors start no more closures, or they could take turns to hold off a stop forever.
-  heard_while_stopping: Set<Sensor> = Set(),
+  pub readonly heard_while_stopping: Set<Sensor> = Set(),
 }
   // A leak never closes another branch's valve.
   claim every zone, closure in @pending {

@@ -10,7 +10,7 @@ import ./health { Health, Schedule }
 import ./house { House }
 import ./joins { Joins }
 import ./output { Output }
-import ./protocol { Check, Order }
+import ./protocol { Check, Order, Sensor }
 import ./repeats { Repeats }
 import ./report
 import ./supervisor { Decision, Policy, Supervisor, Zone }
@@ -52,6 +52,17 @@ type Watcher {
   outcome: Outcome = :no_alarm,
 }
   claim if @supervisor.is_stopping { @health.is_off() }
+  // Until a listed sensor has reported, there's nothing on record that could hide its line.
+  claim every sensor in @supervisor.heard_while_stopping {
+    @house.zone_of(sensor) is :unlisted or @has_heard(sensor)
+  }
+  claim every _, origin in @repeats.origins { @has_heard(origin.sensor) }
+  claim every sensor, _ in @repeats.confirmed { @has_heard(sensor) }
+  claim every zone: Zone, sensor: Sensor {
+    not @joins.is_member(zone, sensor) or @has_heard(sensor)
+  }
+
+spec fn Watcher.has_heard(self, sensor: Sensor) -> Bool { @joins.last_read.has(sensor) }
 
 // The main has stayed silent, or the socket has failed, during the current call.
 spec fn has_raised_alarm() -> Bool {
@@ -457,6 +468,17 @@ fn Watcher.handle_datagram(edit self, datagram: [u8]) {
       } else {
         Joins.note_report returned true
       }
+  }
+
+  // A listed sensor's first report is always named.
+  claim every sensor: Sensor {
+    (old self).has_heard(sensor)
+      or not @has_heard(sensor)
+      or Supervisor.report_leak(sensor: sensor) called
+  }
+
+  claim after Supervisor.report_leak(_, zone, sensor) returned _ {
+    zone is :unlisted or (old self).has_heard(sensor) or report.leak(zone, sensor) called
   }
 
   claim after Supervisor.report_leak(_, zone, _) returned decision {
