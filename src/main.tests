@@ -1855,3 +1855,24 @@ test "a listed sensor's first report is named, whatever is pending and however q
     if wet.is_listed() and is_first and at < stopped_at { expect run.lines.has(wet.leak_line(at)) }
   }
 }
+
+// Sends stray messages, slowly enough that the socket loses none.
+fn send_junk(count: Int) {
+  socket = net.listen_udp("127.0.0.1", 0) catch _ { panic("a device has no socket") }
+  for sent in 0..count {
+    expect Udp.send(socket, "127.0.0.1", 7400, "junk") is :sent
+    if sent % 100 == 99 { wait(1ms) }
+  }
+}
+
+test "after a flood that nobody read, the main's CLOSED line is printed, and the exit code is 3" {
+  with Stdout = LateReader { away_for: 1s } {
+    in_house(() => with_valves(options: brisk, process => {
+      send_junk(14_000)
+      play([(500, "leak attic")], until: 2000)
+      expect process.stdout().contains("more left out")
+      code = stop_at_once(process)
+      expect (process.stdout().count("unlisted sensor: CLOSED the main valve"), code) == (1, 3)
+    }))
+  }
+}

@@ -334,6 +334,23 @@ def a_new_copy_can_start_while_the_last_lines_wait():
         assert first.wait(PATIENCE) == 3 and time.monotonic() - ended > 4.9
 
 
+def the_mains_line_outlasts_a_flood_on_standard_output_alone():
+    with house(1, "5s", stderr=subprocess.PIPE) as (process, main, branches):
+        for _ in range(140):
+            for _ in range(100):
+                tell(branches, "junk")
+            tell(branches, "leak s0")  # Its order shows that the junk has been read.
+            confirm_next(branches)
+        tell(branches, "leak attic")
+        assert confirm_next(main) == "main"
+        tell(branches, "leak s0")
+        confirm_next(branches)
+        process.terminate()
+        output, errors = process.communicate(timeout=PATIENCE)
+        assert "more left out" in output and "unlisted sensor: CLOSED the main valve" in output
+        assert process.returncode == 3 and errors == "", (process.returncode, errors)
+
+
 a_stop_waits_for_the_main()
 a_leak_that_arrives_with_the_stop_is_not_lost()
 the_largest_garbled_report_closes_the_main()
@@ -350,3 +367,4 @@ a_thousand_puddles_each_print_once_but_hide_no_alarm()
 no_key_keeps_the_main_from_its_order()
 a_key_held_up_to_the_exit_changes_nothing()
 a_new_copy_can_start_while_the_last_lines_wait()
+the_mains_line_outlasts_a_flood_on_standard_output_alone()
