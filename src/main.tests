@@ -1876,3 +1876,45 @@ test "after a flood that nobody read, the main's CLOSED line is printed, and the
     }))
   }
 }
+
+// Something that happens in a run, and how many lines it prints.
+table Incident  | junk: Int | message: Text   | lines: Int {
+  trickle       | 20        | ""              | 20
+  near_flood    | 9990      | ""              | 9990
+  flood         | 10_010    | ""              | 10_010
+  branch_leak   | 0         | "leak sink"     | 3
+  unlisted_leak | 0         | "leak attic"    | 3
+  turn_to_main  | 0         | "leak washer"   | 5
+  low_battery   | 0         | "alive tub low" | 0
+  full_disk     | 1         | ""              | 1
+}
+
+test "the exit code is 3 just when a line is missing, and a slow reader misses none of the main's" (
+  incidents: [Incident; 4],
+  reader_away: Tenths,
+) {
+  set_time_limit(120s)
+  has_trouble = incidents.has(:low_battery)
+  due = 3 + incidents.sum(incident => incident.lines) + if has_trouble { 1 } else { 0 }
+  away_for = 150ms * reader_away
+  with Stdout = LateReader { away_for } {
+    in_house(() => with_valves(laundry: silent, options: "{brisk} --check-sensors 1h", process => {
+      for second, incident in incidents {
+        play([], until: 1000 * second + 10)
+        if incident is :full_disk { Stdout.write_unbuffered.answer_next(:failed(:full)) }
+        if not incident.message.is_empty() { tell(incident.message) }
+        send_junk(incident.junk)
+      }
+
+      signal_at(process, 4000, :term)
+      code = process.wait_for_exit(5001ms)
+      output = process.stdout()
+      printed = output.count("\n") - output.count("more left out")
+      expect code == if printed != due { 3 } else if has_trouble { 4 } else { 0 }
+      if away_for < 9s and not incidents.has(:full_disk) {
+        expect output.count("CLOSED the main valve")
+          == incidents.count(incident => incident is :unlisted_leak | :turn_to_main)
+      }
+    }))
+  }
+}
