@@ -29,6 +29,8 @@ None.
 16. Once it's stopping and its last closure has ended, the port is free at once, and not before.
 17. A listed sensor's first well-formed report in a run always gets a `LEAK` line with its name, unless
     that's left out for a slow reader.
+18. Exit code 0 or 4 means that standard output lost no line. Those that `--quiet-repeats` hides don't
+    count.
 
 ## Other rules
 - Reports from a branch whose closure is pending join it, and leave its orders and timers alone.
@@ -72,8 +74,7 @@ None.
 - A leak report from an unlisted name begins no trouble.
 - During a stop, a well-formed `alive` or `ready` is ignored without a line.
 - If the socket fails, that's an alarm, and the command stops as if it had been asked to.
-- Output that isn't read never holds up a valve. Past 10,000 waiting lines, alarms and the lines of
-  troubles are kept and the rest are only counted. At the end, the last lines get 5 s to be read.
+- Output that isn't read never holds up a valve. At the end, the last lines get 5 s to be read.
 - It needn't stand up to a hostile network.
 - Nothing is saved. After a kill or a power cut, a wet sensor's next report starts the closure again,
   and each trouble has to be found again.

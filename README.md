@@ -46,11 +46,16 @@ to a file.
 
 | Exit code | Meaning |
 |-|-|
-| 0 | It stopped, had raised no alarm, and no trouble stood |
+| 0 | It stopped, had raised no alarm, standard output lost no line, and no trouble stood |
 | 1 | It raised an alarm at some time in the run |
 | 2 | It couldn't start: a bad option, a bad file or a port that's taken |
-| 3 | There was no alarm, but some output couldn't be written |
+| 3 | There was no alarm, but at some time in the run standard output lost a line |
 | 4 | A trouble stood when it stopped, and neither 1 nor 3 applies |
+
+A line is lost if it can't be written, or is left out for a slow reader. Past 10,000 waiting lines,
+alarms, `TROUBLE` and `OK` lines and the main's `CLOSED` lines are kept in memory, however many there
+are, and the rest are only counted. Lines that `--quiet-repeats` hides aren't lost. **Exit code 3 is
+about standard output alone**, so standard error can lose lines without a sign.
 
 ## Quieting a drying floor
 
@@ -217,6 +222,13 @@ The event loop (src/watch.stet), which waits for an event and then does what's d
   returns only once it's stopping and no closure is pending, and starts no round after that.
 - It closes the socket after that, and not before. That it does so at once is only tested.
 
+The output (src/output.stet and src/report.stet):
+- The main's `CLOSED` line is kept for standard output however many lines are waiting, and isn't
+  copied to standard error.
+- Any other line either joins the waiting ones, or is remembered as left out for the rest of the run.
+- A watch ends with exit code 0 or 4 only if the task that prints found that no write had failed and no
+  line had been left out. That it writes every waiting line before it looks is only tested.
+
 ### Where the proofs stop
 
 They're about calls that return, and take Stet's library and the clock on trust. These are only
@@ -238,7 +250,8 @@ tested:
   the same lines for ignored messages, failed sends and stopping.
 - Real time: that orders leave promptly, that waiting replies are all read before a deadline is
   checked, and how many seconds a stop takes.
-- Writing the waiting lines to the two streams, catching signals, and exit codes 0, 2, 3 and 4.
+- Writing the waiting lines to the two streams, catching signals, and the rest of the rules for exit
+  codes 0, 2, 3 and 4.
 - That each run draws a different number. It's random, so a match is unlikely but possible.
 
 Two things are checked at run time, by a panic: that an order's or a check's valve is in the file, and that the

@@ -67,6 +67,9 @@ fn main() -> u8 {
   claim (result == 1) == (watch.run returned :alarm_raised)
   claim never uses supervisor.Supervisor.check_deadline except [watch.run]
 
+  // After a watch, it's 0 or 4 only if every line was printed.
+  claim result is not 0 | 4 or not watch.run called or output.print_until_closed returned true
+
   // From before a leak can reach it, no key or request to stop has its usual effect.
   claim before net.listen_udp(_, _) {
     is_caught(:int)

@@ -17,3 +17,14 @@ test "a full backlog keeps a trouble's line, for both streams" {
   expect backlog.take_text().ends_with("chatter\nTROUBLE\n")
   expect backlog.take_urgent() == "TROUBLE\n"
 }
+
+test "a full backlog keeps the main's line for standard output alone, and remembers what it left out" {
+  var backlog = Backlog {}
+  for _ in 0..max_waiting_lines { backlog.add("chatter", :routine) }
+  backlog.add("CLOSED", :main_closed)
+  expect not backlog.has_dropped_any() and not backlog.has_urgent()
+
+  backlog.add("chatter", :routine)
+  expect backlog.take_text().contains("chatter\nCLOSED\n(1 more left out")
+  expect backlog.has_dropped_any()
+}

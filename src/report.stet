@@ -27,7 +27,14 @@ pub fn decision(zone: Zone, decided: Decision) {
   }
 }
 
-pub fn confirmation(zone: Zone, order: Order) { say("{label(zone)}: CLOSED {describe(order)}") }
+pub fn confirmation(zone: Zone, order: Order) {
+  claim (Output.add(urgency: :main_closed) called) == (order.valve is :main)
+
+  say(
+    "{label(zone)}: CLOSED {describe(order)}",
+    if order.valve is :main { :main_closed } else { :routine },
+  )
+}
 
 pub fn stale_reply(order: Order) { say("ignored a reply that isn't awaited: {describe(order)}") }
 

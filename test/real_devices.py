@@ -234,7 +234,7 @@ def troubles_go_to_both_streams_and_wait_for_a_slow_reader():
         ], lines
         process.terminate()
         output, _ = process.communicate(timeout=PATIENCE)
-        assert process.returncode == 4 and "more left out" in output
+        assert process.returncode == 3 and "more left out" in output
         assert "".join(lines) in output
 
 
