@@ -1918,3 +1918,13 @@ test "the exit code is 3 just when a line is missing, and a slow reader misses n
     }))
   }
 }
+
+test "a valve that dies after a sensor's `alive` is still found" {
+  options = "{brisk} --check-valves 300ms --check-sensors 1h"
+  dying = Manner { asleep_from: 150ms, asleep_for: 1h }
+  in_house(() => with_valves(laundry: dying, options: options, process => {
+    play([(50, "alive washer")], until: 900)
+    expect timeline(process) == ["500 TROUBLE: the laundry valve doesn't answer"]
+    expect stop_at_once(process) == 4
+  }))
+}
