@@ -31,6 +31,7 @@ None.
     that's left out for a slow reader.
 18. Exit code 0 or 4 means that standard output lost no line. Those that `--quiet-repeats` hides don't
     count.
+19. No message turns off either kind of check. Only a stop does.
 
 ## Other rules
 - Reports from a branch whose closure is pending join it, and leave its orders and timers alone.

@@ -169,10 +169,11 @@ The decisions (src/supervisor.stet):
 - A leak, reply or timeout for one closure leaves every other closure as it was.
 - During a stop, each sensor starts at most one more closure.
 
-The checks (src/health.stet, src/valve_checks.stet and src/sensor_checks.stet). These rules are proved
-for each step, but it isn't proved that the checks stay on until a stop:
+The checks (src/health.stet, src/valve_checks.stet and src/sensor_checks.stet):
 - They start with each of the house's valves and sensors, and with the times and tries that were
   read from the command line.
+- Until a stop, each of those devices stays checked with the same TIME, whatever messages come. A
+  sensor's message changes no valve's check, and a `ready` changes no sensor's time.
 - A checked sensor is always either being timed or in trouble as silent. It becomes silent just when
   its time has run out, and each `alive` or well-formed leak report gives it its whole time again.
 - Only a sensor's own `alive` begins or ends its low battery. An unlisted name's trouble never ends.
@@ -244,8 +245,7 @@ tested:
 - That each check that's decided on is sent, that it's made at the start, and that a stop drops
   those on their way out.
 - That checks don't delay an order.
-- That the checks stay on until a stop, and that no closure or other device's message changes when a
-  device is due. The tests miss one case: that an `alive` leaves the valves' checks running.
+- That no closure, and no message from another device of the same kind, changes when a device is due.
 - That a whole run gives the same orders at the same times with and without `--quiet-repeats`, and
   the same lines for ignored messages, failed sends and stopping.
 - Real time: that orders leave promptly, that waiting replies are all read before a deadline is

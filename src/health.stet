@@ -28,6 +28,8 @@ pub type Health {
   claim if @sensors is some(sensors) {
     every name, deadline in sensors.deadlines { (deadline is none) == @troubles.has(:silent(name)) }
   }
+  // Nothing but a stop turns off any device's checks.
+  claim every method except [stop] { @has_same_checks(old self) }
   // After a stop, no trouble begins or ends.
   claim every method {
     if (old self).is_off() { identical(self, old self) }
@@ -54,6 +56,18 @@ pub spec fn Health.is_off(self) -> Bool { @valves is none and @sensors is none }
 
 spec fn Health.lists(self, name: Text) -> Bool {
   @sensors is some(sensors) and sensors.deadlines.has(name)
+}
+
+spec fn Health.checks(self, valve: Valve) -> Bool {
+  @valves is some(valves) and valves.stages.has(valve)
+}
+
+// The same devices are being checked, each kind with the same TIME.
+pub spec fn Health.has_same_checks(self, earlier: Health) -> Bool {
+  @valves?.interval == earlier.valves?.interval
+    and @sensors?.limit == earlier.sensors?.limit
+    and (every valve: Valve { @checks(valve) == earlier.checks(valve) })
+    and every name: Text { @lists(name) == earlier.lists(name) }
 }
 
 // The sensor's whole time has started again, from a moment in the current call.
@@ -96,6 +110,7 @@ pub fn Health.new(house: House, schedule: Schedule, policy: Policy, run: u64) ->
 }
 
 pub fn Health.note_alive(edit self, name: Name, battery: Battery) {
+  claim identical(@valves, old @valves)
   claim if (old self).lists(name) { @has_just_heard(name) }
   claim every trouble: Trouble {
     @troubles.has(trouble) == match trouble {
@@ -119,6 +134,7 @@ pub fn Health.note_alive(edit self, name: Name, battery: Battery) {
 
 // A well-formed leak report shows that its sensor works, but says nothing of its battery.
 pub fn Health.note_leak(edit self, name: Name) {
+  claim identical(@valves, old @valves)
   claim if (old self).lists(name) { @has_just_heard(name) }
   claim every trouble: Trouble {
     @troubles.has(trouble)
@@ -131,6 +147,7 @@ pub fn Health.note_leak(edit self, name: Name) {
 }
 
 pub fn Health.note_ready(edit self, check: Check) {
+  claim identical(@sensors, old @sensors)
   claim if old @valves is not none { ValveChecks.answer(check: check) called }
   claim every trouble: Trouble {
     @troubles.has(trouble)

@@ -1928,3 +1928,45 @@ test "a valve that dies after a sensor's `alive` is still found" {
     expect stop_at_once(process) == 4
   }))
 }
+
+// What may arrive from a valve or a stranger, besides the answers that are awaited.
+table Stray     | message: Text {
+  old_closed    | "closed laundry 7-1"
+  old_ready     | "ready laundry 7-1"
+  unknown_ready | "ready garage 7-1"
+  garbled_ready | "ready main"
+  junk          | "junk"
+}
+
+test "whatever messages come first, each device that then dies is found on time" (
+  calls: [(Sensor, Call); 4],
+  strays: [Stray; 2],
+  dies_after: [Tenths; 3],  // by valve
+) {
+  // Each valve answers at once until it dies, so its checks begin at multiples of 300 ms.
+  deaths = dies_after.map(tenths => 100 * tenths + 150)
+  var expected = FakeValve.all.map(valve => {
+    "{deaths[Int(valve)].round_up(300) + 200} TROUBLE: the {valve.name} valve doesn't answer"
+  })
+
+  var messages = List<(Int, Text)>()
+  var last_heard = Map.of_pairs([(Sensor.washer, 0), (Sensor.tub, 0), (Sensor.sink, 0)])
+  for index, (sensor, call) in calls {
+    at = 10 * index + 10
+    messages.push((at, "{call.first} {sensor.name}{call.last}"))
+    if last_heard.has(sensor) and call is :alive | :low | :leak { last_heard[sensor] = at }
+  }
+
+  for stray in strays { messages.push((50, stray.message)) }
+  for sensor, at in last_heard {
+    expected.push("{at + 5000} TROUBLE: sensor {sensor.name} is silent")
+  }
+
+  manners = deaths.map(at => Manner { asleep_from: 1ms * at, asleep_for: 1h })
+  run = record_run(manners, "{brisk} --check-valves 300ms --check-sensors 5s", messages, [
+    (8000, :term),
+  ])
+  found = run.lines.filter(line => line.ends_with("doesn't answer") or line.ends_with("is silent"))
+  expect found.sorted() == expected.sorted()
+  expect run.exit_code == 4
+}

@@ -75,6 +75,11 @@ spec fn Watcher.has_noted_alarms(self, earlier: Watcher) -> Bool {
     and (not has_raised_alarm() or Output.add(urgency: :alarm) called)
 }
 
+spec fn Watcher.keeps_checking(self, earlier: Watcher) -> Bool {
+  @supervisor.is_stopping
+    or (not earlier.supervisor.is_stopping and @health.has_same_checks(earlier.health))
+}
+
 // Runs until a signal has asked it to stop and every closure has ended, and then closes the socket.
 // A signal is just another event, and cancels nothing.
 pub fn run(
@@ -239,6 +244,9 @@ fn Watcher.run_until_stopped(
   // Once it may exit, it waits for nothing more.
   claim before Watcher.handle_next_event(watcher, _, _) { not watcher.supervisor.may_exit() }
 
+  // Until a stop, every round checks the devices that it began with.
+  claim before Watcher.run_round(watcher, _, _, _) { watcher.keeps_checking(old self) }
+
   // Every wait for an event is part of a whole round, and one supervisor sees them all.
   claim never uses Watcher.handle_next_event except [Watcher.run_round]
   claim never uses Supervisor.new
@@ -268,6 +276,7 @@ fn Watcher.run_round(
   claim before hand_over(order, _) { was_decided(order) }
   claim @unsent.is_empty()
   claim @has_noted_alarms(old self)
+  claim @keeps_checking(old self)
 
   @handle_next_event(socket, signals)
   read_until = @catch_up(socket)
@@ -287,6 +296,7 @@ fn Watcher.catch_up(edit self, socket: net.Socket) -> MonotonicTime {
 
   claim @has_queued_decisions(old self)
   claim @has_noted_alarms(old self)
+  claim @keeps_checking(old self)
 
   @start_timers()
 
@@ -323,6 +333,7 @@ spec fn Watcher.has_queued_decisions(self, earlier: Watcher) -> Bool {
 fn Watcher.handle_next_event(edit self, socket: net.Socket, signals: SignalQueue) {
   claim @has_queued_decisions(old self)
   claim @has_noted_alarms(old self)
+  claim @keeps_checking(old self)
   claim after Udp.receive(_, received, _) returned :ok(_, _) {
     Watcher.handle_datagram(_, received) called
   }
@@ -391,6 +402,7 @@ fn Watcher.handle_waiting_datagrams(edit self, socket: net.Socket) -> MonotonicT
 
   claim @has_queued_decisions(old self)
   claim @has_noted_alarms(old self)
+  claim @keeps_checking(old self)
   claim after Udp.receive_now(_, received, _) returned :ok(_, _) {
     Watcher.handle_datagram(_, received) called
   }
@@ -494,6 +506,7 @@ fn Watcher.handle_datagram(edit self, datagram: [u8]) {
 
   claim @has_queued_decisions(old self)
   claim @has_noted_alarms(old self)
+  claim @keeps_checking(old self)
 
   message = protocol.parse(datagram) else return report.unreadable_message()
   match message {
@@ -537,6 +550,7 @@ fn Watcher.check_deadlines(edit self, now: MonotonicTime) {
 
   claim @has_queued_decisions(old self)
   claim @has_noted_alarms(old self)
+  claim @keeps_checking(old self)
 
   spec before = @supervisor.pending
   zones = @supervisor.pending_zones()
