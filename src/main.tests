@@ -407,6 +407,7 @@ test "in any house, a leak's order goes to its own valve and nowhere else" (
 test "it refuses to start with a bad option, a bad file or a port that's taken" {
   (arguments, complaint) = each(
     ("house.json --tries 0", "must be at least 1"),
+    ("house.json --tries 0", "--tries"),
     ("house.json --timeout 0s", "must be at least 100ms"),
     ("house.json --timeout 99ms", "must be at least 100ms"),
     ("house.json --timeout 99999us", "must be at least 100ms"),
@@ -419,11 +420,15 @@ test "it refuses to start with a bad option, a bad file or a port that's taken" 
     ("missing.json", "missing.json"),
     ("misspelled.json", "Did you mean sensors?"),
     ("spaced.json", "must be 1 to 64 letters"),
+    ("two_branches.json", "tub is listed twice"),
+    ("one_branch.json --quiet-repeats 700ms", "washer is listed twice"),
     ("house.json", "7400"),
   )
   in_house(() => with_valves(_ => {
     write_file("misspelled.json", house_json.replace("sensors", "sensor"))
     write_file("spaced.json", house_json.replace("washer", "the washer"))
+    write_file("two_branches.json", house_json.replace(`"sink"`, `"sink", "tub"`))
+    write_file("one_branch.json", house_json.replace(`"tub"`, `"tub", "washer"`))
     outcome = run_command(arguments)
     expect outcome.exit_code == 2 and outcome.stdout == ""
     expect outcome.stderr.contains(complaint)
