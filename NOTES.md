@@ -44,8 +44,8 @@ None.
   That one may have been a repeat too. Times count from when the command read each message.
 - A repeat prints only the main's `CLOSED` line or its `ALARM`. Lines for joining sensors, ignored
   messages, failed sends, troubles and stopping, including `still wet`, aren't the closure's.
-- A report that joins a closure counts for nothing toward a repeat, and a repeat stays quiet even if
-  another sensor's report joins it.
+- A report that joins a closure counts for nothing toward a repeat, and a repeat's own lines stay
+  hidden even if another sensor's report joins it.
 - During a stop, each sensor starts at most one more closure, so each one that newly gets wet can add
   one closure's time to the stop.
 - During a stop, two garbled reports are from the same sensor just when their whole datagrams are the

@@ -191,8 +191,8 @@ The repeats (src/repeats.stet and src/watch.stet):
   clock is read as each message is handled.
 - No closure is a repeat without the option, and an unlisted sensor's or a garbled report's never is.
 - An alarm or a `still wet` is never hidden.
-- A closure that isn't a repeat prints all of its own lines, and a repeat only the main's `CLOSED` or its
-  alarm. That's proved for the `no answer` and `out of tries` lines. For `LEAK`, the first `closing`
+- A closure that isn't a repeat prints all of its own lines, and a repeat only the main's `CLOSED` or
+  its alarm. That's proved for the `no answer` and `out of tries` lines. For `LEAK`, the first `closing`
   and `CLOSED`, it's only tested.
 - All that's proved here of orders and alarms holds with or without the option.
 

@@ -84,7 +84,11 @@ fn Backlog.has_urgent(self) -> Bool { not @urgent.is_empty() }
 
 fn Backlog.is_closed(self) -> Bool { @has_ended }
 
-fn Backlog.has_dropped_any(self) -> Bool { @has_ever_dropped }
+fn Backlog.has_dropped_any(self) -> Bool {
+  claim result == @has_ever_dropped
+
+  @has_ever_dropped
+}
 
 default Output = Backlog {}
 

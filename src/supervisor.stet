@@ -116,8 +116,9 @@ pub fn Supervisor.report_leak(edit self, zone: Zone, sensor: Sensor) -> Decision
       and order.number > old @orders_issued
       and @is_sending(zone, order, 1)
     :already_closing => @pending.has(zone) and identical(@pending, old @pending)
-    :already_handled =>
-      (old @heard_while_stopping).has(sensor) and identical(@pending, old @pending)
+    :already_handled => (old @heard_while_stopping).has(sensor)
+      and not @pending.has(zone)
+      and identical(@pending, old @pending)
     else => false
   }
 

@@ -97,6 +97,7 @@ pub fn run(
   claim never uses Supervisor.confirm except [Watcher.handle_datagram]
   claim never uses Supervisor.check_deadline except [Watcher.check_deadlines]
   claim never uses Health.stop except [Watcher.request_stop]
+  claim never uses Health.start_timer except [Watcher.start_timers]
   claim never uses Health.check_deadlines except [Watcher.run_round]
   claim never uses Repeats.note_start except [Watcher.handle_datagram]
   claim never uses Repeats.note_confirmation except [Watcher.handle_datagram]
@@ -250,6 +251,7 @@ fn Watcher.run_until_stopped(
   // Every wait for an event is part of a whole round, and one supervisor sees them all.
   claim never uses Watcher.handle_next_event except [Watcher.run_round]
   claim never uses Supervisor.new
+  claim never uses Health.new
   claim never uses Repeats.new
   claim never uses Joins.new
 
