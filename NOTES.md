@@ -4,34 +4,29 @@
 None.
 
 ## Rules that must always hold
-1. When a listed sensor sends a well-formed report, the valve of its own branch is ordered closed
-   first.
+1. A listed sensor's well-formed report orders its own branch's valve closed first, and the whole house
+   doesn't lose its water until that valve has had all its tries and its time. Only an unlisted
+   sensor's leak and a garbled report go straight to the main.
 2. No leak is forgotten: its branch valve confirms, or the retries run out and the main is ordered
-   closed.
-3. If the main stays silent too, I get a clear alarm.
-4. The whole house doesn't lose its water until the branch valve has had all its tries and its time.
-   The only exceptions are an unlisted sensor's leak and a garbled report, which go straight to the
-   main.
-5. One stalled valve never delays another.
-6. A reply counts only for the order that it answers.
-7. Asking the command to stop abandons no closure, and it does stop once they have ended.
-8. Every datagram whose first word is `leak` counts as a leak, whatever follows, and no other does.
-9. Nothing that a device sends can put a control character or a line break into what's printed.
-10. Until a stop, a checked device that goes silent is reported: a sensor within its TIME, and a valve
-    within its TIME plus a check's tries. One whose messages arrive in time is never called silent or
-    unanswering, even if the command was slow to read them.
-11. Checks and troubles never move a valve, delay an order or change how a closure ends.
-12. A stop drops pending checks, and never waits for one. From then on no check is sent, and no
-    trouble begins or ends.
-13. With or without `--quiet-repeats`, the same valves get the same orders at the same times.
-14. A closure that isn't a repeat prints all of its own lines. A joining sensor's `LEAK` line isn't one.
-15. Ctrl-C, Ctrl-\\ and Ctrl-Z never delay or abandon a closure.
-16. Once it's stopping and its last closure has ended, the port is free at once, and not before.
-17. A listed sensor's first well-formed report in a run always gets a `LEAK` line with its name, unless
+   closed. If the main stays silent too, there's a clear alarm.
+3. One stalled valve never delays another.
+4. A reply counts only for the order that it answers.
+5. No request to stop delays or abandons a closure, and nor does Ctrl-C, Ctrl-\\ or Ctrl-Z. Once a stop's
+   last closure has ended, the command does stop, and its port is free at once, and not before.
+6. Every datagram whose first word is `leak` counts as a leak, whatever follows, and no other does.
+7. Nothing that a device sends can put a control character or a line break into what's printed.
+8. Until a stop, a checked device that goes silent is reported: a sensor within its TIME, and a valve
+   within its TIME plus a check's tries. One whose messages arrive in time is never called silent or
+   unanswering, even if the command was slow to read them.
+9. Only a stop turns off the checks, and no message does. It drops the pending ones without waiting for
+   them, and from then on no check is sent, and no trouble begins or ends.
+10. Checks and troubles never move a valve, delay an order or change how a closure ends.
+11. `--quiet-repeats` only hides lines. The same valves get the same orders at the same times, and a
+    closure that isn't a repeat prints all of its own lines. A joining sensor's `LEAK` line isn't one.
+12. A listed sensor's first well-formed report in a run always gets a `LEAK` line with its name, unless
     that's left out for a slow reader.
-18. Exit code 0 or 4 means that standard output lost no line. Those that `--quiet-repeats` hides don't
+13. Exit code 0 or 4 means that standard output lost no line. Those that `--quiet-repeats` hides don't
     count.
-19. No message turns off either kind of check. Only a stop does.
 
 ## Other rules
 - Reports from a branch whose closure is pending join it, and leave its orders and timers alone.
