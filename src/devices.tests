@@ -90,7 +90,10 @@ pub fn start_supervisor(options: Str = quick) -> HostProcess {
   process = start_command("house.json {options}")
   Valves.note_start(Clock.monotonic())
 
-  // Checks are timed from the start, so this returns as soon as it can.
+  // These turns take no time, so under with_valves a story begins at 0 ms, with the command ready.
+  for _ in 0..100 { _ = tasks.sleep(0s) }
+
+  // Elsewhere, each of the command's calls takes a little time.
   while times_listened() == earlier {
     expect Clock.monotonic() < Valves.start() + 1s
     wait(1ms)

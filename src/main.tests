@@ -18,9 +18,9 @@ fn in_house(scene: fn()) {
   scenarios.run(main, autostart: false, files: [("house.json", house_json)], scene)
 }
 
-// When the valve got each of its messages, in milliseconds from `start`.
-fn order_times(valve: FakeValve, start: MonotonicTime) -> List<Int> {
-  Valves.heard_by(valve).map(heard => (heard.at - start).ms())
+// When the valve got each of its orders, in milliseconds from the start.
+fn order_times(valve: FakeValve) -> List<Int> {
+  Valves.heard_by(valve).map(heard => (heard.at - Valves.start()).ms())
 }
 
 // What was printed after the first line, without the times and the random part of the orders' ids.
@@ -34,7 +34,6 @@ fn events(process: HostProcess) -> List<Text> {
 
 test "a leak closes its own branch, and nothing else" {
   in_house(() => with_valves(process => {
-    start = Clock.monotonic()
     tell("leak washer")
     wait(10s)
     expect events(process) == [
@@ -42,7 +41,7 @@ test "a leak closes its own branch, and nothing else" {
       "laundry: closing the laundry valve (order 1)",
       "laundry: CLOSED the laundry valve (order 1)",
     ]
-    expect order_times(:laundry, start) == [0]
+    expect order_times(:laundry) == [0]
     expect Valves.heard_by(:kitchen).is_empty() and Valves.heard_by(:main).is_empty()
   }))
 }
@@ -50,10 +49,9 @@ test "a leak closes its own branch, and nothing else" {
 test "a valve that answers late, or only its last try, spares the main" {
   manner = each(Manner { misses: 2 }, Manner { delays: [2900ms] })
   in_house(() => with_valves(laundry: manner, process => {
-    start = Clock.monotonic()
     tell("leak washer")
     wait(10s)
-    expect order_times(:laundry, start) == [0, 1000, 2000]
+    expect order_times(:laundry) == [0, 1000, 2000]
     expect Valves.heard_by(:main).is_empty()
     expect process.stdout().count("CLOSED the laundry valve") == 1
   }))
@@ -61,10 +59,9 @@ test "a valve that answers late, or only its last try, spares the main" {
 
 test "silence leads to the main, and then to an alarm, and the watch goes on" {
   in_house(() => with_valves(main: silent, laundry: silent, process => {
-    start = Clock.monotonic()
     tell("leak washer")
     wait(10s)
-    expect order_times(:main, start) == [3000, 4000, 5000]
+    expect order_times(:main) == [3000, 4000, 5000]
     expect events(process) == [
       "laundry: LEAK at washer",
       "laundry: closing the laundry valve (order 1)",
@@ -91,20 +88,18 @@ test "the options set each valve's tries and time, which are three tries of 5 s 
     ("--tries 2 --timeout 1m", [0, 60_000], [120_000, 180_000], 4m),
   )
   in_house(() => with_valves(main: silent, laundry: silent, options: options, process => {
-    start = Clock.monotonic()
     tell("leak washer")
     wait(alarm_after - 1ms)
     expect not process.stdout().contains("ALARM")
     wait(2ms)
     expect process.stdout().count("ALARM") == 1
-    expect order_times(:laundry, start) == to_branch
-    expect order_times(:main, start) == to_main
+    expect order_times(:laundry) == to_branch
+    expect order_times(:main) == to_main
   }))
 }
 
 test "a stalled valve delays no other, and chattering sensors don't delay the main" {
   in_house(() => with_valves(laundry: silent, process => {
-    start = Clock.monotonic()
     _ = tasks.all(
       () => for _ in 0..20 {
         tell("leak washer")
@@ -121,21 +116,20 @@ test "a stalled valve delays no other, and chattering sensors don't delay the ma
       },
     )
     wait(10s)
-    expect order_times(:kitchen, start) == [500]
-    expect order_times(:laundry, start) == [0, 1000, 2000]
-    expect order_times(:main, start) == [3000]
+    expect order_times(:kitchen) == [500]
+    expect order_times(:laundry) == [0, 1000, 2000]
+    expect order_times(:main) == [3000]
     expect process.stdout().contains("laundry: CLOSED the main valve")
   }))
 }
 
 test "closures whose time runs out at the same moment all move on at that moment" {
   in_house(() => with_valves(main: silent, laundry: silent, kitchen: silent, process => {
-    start = Clock.monotonic()
     for sensor in ["washer", "sink", "attic"] { tell("leak {sensor}") }
     wait(6001ms)
-    expect order_times(:laundry, start) == [0, 1000, 2000]
-    expect order_times(:kitchen, start) == [0, 1000, 2000]
-    expect order_times(:main, start) == [0, 1000, 2000, 3000, 3000, 4000, 4000, 5000, 5000]
+    expect order_times(:laundry) == [0, 1000, 2000]
+    expect order_times(:kitchen) == [0, 1000, 2000]
+    expect order_times(:main) == [0, 1000, 2000, 3000, 3000, 4000, 4000, 5000, 5000]
     expect process.stdout().count("ALARM") == 3
   }))
 }
@@ -245,7 +239,6 @@ test "a garbled report closes the main, and shows what followed its first word" 
 
 test "a garbled report shares an unlisted sensor's closure, with its retries and its alarm" {
   in_house(() => with_valves(main: silent, options: "--timeout 100ms --tries 2", process => {
-    start = Clock.monotonic()
     tell("leak washing machine")
     wait(30ms)
     tell("leak attic")
@@ -254,7 +247,7 @@ test "a garbled report shares an unlisted sensor's closure, with its retries and
     wait(149ms)
     expect not process.stdout().contains("ALARM")
     expect process.wait_for_exit(2ms) == 1
-    expect order_times(:main, start) == [0, 100]
+    expect order_times(:main) == [0, 100]
     expect process.stdout().count("LEAK") == 1 and process.stdout().count("ALARM") == 1
   }))
 }
@@ -471,7 +464,6 @@ test "a stop sees a closure through to the main, however often it's asked for" {
   (main_valve, exit_code, ending) =
     each((Manner { misses: 2 }, 0, "laundry: CLOSED the main valve"), (silent, 1, "laundry: ALARM"))
   in_house(() => with_valves(main: main_valve, laundry: silent, process => {
-    start = Clock.monotonic()
     tell("leak washer")
     wait(delay)
     process.signal(:term)
@@ -481,8 +473,8 @@ test "a stop sees a closure through to the main, however often it's asked for" {
     }
 
     expect process.wait_for_exit(6s) == exit_code
-    expect order_times(:laundry, start) == [0, 1000, 2000]
-    expect order_times(:main, start) == [3000, 4000, 5000]
+    expect order_times(:laundry) == [0, 1000, 2000]
+    expect order_times(:main) == [3000, 4000, 5000]
     expect process.stdout().contains(ending)
   }))
 }
@@ -546,14 +538,13 @@ test "a socket that keeps failing is tried again at each deadline, and the stop 
 
 test "an order that can't be sent is reported, and uses up a try" {
   in_house(() => with_valves(laundry: silent, process => {
-    start = Clock.monotonic()
     tell("leak washer")
     wait(100ms)
     Udp.send.answer_next(each(:refused, :closed, :malformed))
     wait(10s)
     expect process.stdout().count("couldn't send to the laundry valve") == 1
-    expect order_times(:laundry, start) == [0, 2000]
-    expect order_times(:main, start) == [3000]
+    expect order_times(:laundry) == [0, 2000]
+    expect order_times(:main) == [3000]
   }))
 }
 
@@ -561,10 +552,9 @@ test "valves still close after the output's reader has gone" {
   (main_valve, code) = each((Manner {}, 3), (silent, 1))
   in_house(() => with_valves(main: main_valve, laundry: silent, process => {
     process.close_output()
-    start = Clock.monotonic()
     tell("leak washer")
     wait(10s)
-    expect order_times(:main, start).first() == 3000
+    expect order_times(:main).first() == 3000
     process.signal(:term)
     expect process.wait_for_exit(1s) == code
   }))
@@ -612,7 +602,7 @@ test "two leaks keep their own timetables, whatever the valves do and whenever t
     + if has_checks { " --check-valves 100ms --check-sensors 100ms" } else { "" }
   in_house(
     () => with_valves(main_valve.manner(), laundry.manner(), kitchen.manner(), options, process => {
-      start = Clock.monotonic()
+      wait(1ms)  // The stop never comes at the very moment that a sensor falls silent.
       tell("leak washer")
       wait(100ms * gap)
       tell("leak sink")
@@ -623,9 +613,9 @@ test "two leaks keep their own timetables, whatever the valves do and whenever t
       // With checks, `tub` is silent by now unless the stop came within its 100 ms.
       has_trouble = has_checks and gap + stop_after > 0
       var main_times = List<Int>(), expected_code = 0
-      leaks = [(FakeValve.laundry, laundry, 0), (FakeValve.kitchen, kitchen, 100 * gap)]
+      leaks = [(FakeValve.laundry, laundry, 1), (FakeValve.kitchen, kitchen, 1 + 100 * gap)]
       for (valve, quirk, leaked_at) in leaks {
-        expect order_times(valve, start) == quirk.order_times(leaked_at)
+        expect order_times(valve) == quirk.order_times(leaked_at)
         if not quirk.confirms { main_times += main_valve.order_times(leaked_at + 3000) }
         if not quirk.confirms and not main_valve.confirms { expected_code = 1 }
 
@@ -639,7 +629,7 @@ test "two leaks keep their own timetables, whatever the valves do and whenever t
         }
       }
 
-      expect order_times(:main, start) == main_times.sorted()
+      expect order_times(:main) == main_times.sorted()
       expect code == if has_trouble and expected_code == 0 { 4 } else { expected_code }
     })
   )
@@ -706,12 +696,11 @@ StalledLink is Udp {
 
 test "an order that hangs as it's sent delays no other" with Udp = StalledLink {} {
   in_house(() => with_valves(process => {
-    start = Clock.monotonic()
     tell("leak washer")
     tell("leak sink")
     wait(10s)
-    expect order_times(:kitchen, start) == [0]
-    expect order_times(:main, start) == [3000]
+    expect order_times(:kitchen) == [0]
+    expect order_times(:main) == [3000]
     expect process.stdout().count("couldn't send to the laundry valve") == 3
   }))
 }
@@ -728,7 +717,6 @@ test "more hanging orders than the queue holds delay no other" with Udp = Stalle
       house_json.replace(`"branches": [`, `"branches": [` + branches.join("")),
     )
     with_valves(_ => {
-      start = Clock.monotonic()
       for sensor in stalled {
         tell("leak {sensor}")
         wait(1ms)
@@ -736,7 +724,7 @@ test "more hanging orders than the queue holds delay no other" with Udp = Stalle
 
       tell("leak sink")
       wait(10ms)
-      expect order_times(:kitchen, start) == [200]
+      expect order_times(:kitchen) == [200]
     })
   })
 }
@@ -1196,8 +1184,8 @@ test "`closed` answers no check, and `ready` confirms no order" {
       options: "{brisk} --check-valves 10s",
       process => {
         play([(300, "leak washer")], until: 600)
-        expect order_times(:laundry, Valves.start()) == [300, 400]
-        expect order_times(:main, Valves.start()) == [500]
+        expect order_times(:laundry) == [300, 400]
+        expect order_times(:main) == [500]
         expect Valves.heard_by(:laundry)[0].id != Valves.checks_of(:laundry)[0].id
         expect troubles(process) == ["200 TROUBLE: the laundry valve doesn't answer"]
         expect process.stdout().count("ignored") == 2  // These are the two `closed`.
@@ -1216,8 +1204,8 @@ test "a stop drops pending checks, whether or not it has a closure to see throug
     if has_leak {
       process.signal(:term)
       expect process.wait_for_exit(1s) == 1
-      expect order_times(:kitchen, Valves.start()) == [20, 120]
-      expect order_times(:main, Valves.start()) == [220, 320]
+      expect order_times(:kitchen) == [20, 120]
+      expect order_times(:main) == [220, 320]
       expect timeline(process).any(line => line.starts_with("420 kitchen: ALARM"))
     } else {
       expect stop_at_once(process) == 0
@@ -1289,7 +1277,7 @@ test "a check that hangs as it's sent delays no order and no other check"
     with Udp = StalledLink {} {
   in_house(() => with_valves(options: "--timeout 1s --check-valves 1500ms", process => {
     play([(500, "leak sink")], until: 3100)
-    expect order_times(:kitchen, Valves.start()) == [500]
+    expect order_times(:kitchen) == [500]
     expect check_times() == [[0, 1500, 3000], [], [0, 1500, 3000]]
     expect troubles(process) == ["3000 TROUBLE: the laundry valve doesn't answer"]
   }))
@@ -1371,7 +1359,6 @@ test "in any order of tasks, a leak is seen through while every device is being 
 
 const quiet = "{brisk} --quiet-repeats 500ms"
 
-// The earliest report is at 1 ms, since start_supervisor waits that long for the command to listen.
 fn washer_reports(times: [Int]) -> List<(Int, Text)> { times.map(at => (at, "leak washer")) }
 
 // The timeline of a closure whose first valve confirms at once.
@@ -1389,7 +1376,7 @@ test "a puddle stays quiet for as long as it keeps reporting, but only with --qu
   times = [1, 300, 600, 900, 1600]
   in_house(() => with_valves(options: options, process => {
     play(washer_reports(times), until: 2000)
-    expect order_times(:laundry, Valves.start()) == times
+    expect order_times(:laundry) == times
     expect Set.of(Valves.heard_by(:laundry).map(heard => heard.id)).size == 5
     expect timeline(process)
       == printed.flat_map(number => usual_lines(times[number - 1], "laundry", "washer", number))
@@ -1402,8 +1389,8 @@ test "each listed sensor has its own repeats, and an unlisted or garbled one has
   senders = ["washer", "tub", "washer", "tub", "attic", "attic", "washer now", "washer now"]
   in_house(() => with_valves(options: quiet, process => {
     play(List.filled_by(senders.size, at => (times[at], "leak {senders[at]}")), until: 2000)
-    expect order_times(:laundry, Valves.start()) == [1, 100, 200, 300]
-    expect order_times(:main, Valves.start()) == [400, 500, 600, 700]
+    expect order_times(:laundry) == [1, 100, 200, 300]
+    expect order_times(:main) == [400, 500, 600, 700]
     expect timeline(process)
       == usual_lines(1, "laundry", "washer", 1)
         + usual_lines(100, "laundry", "tub", 2)
@@ -1419,7 +1406,7 @@ test "a repeat retries quietly, a second answer is still logged, and TIME counts
   manner = Manner { asleep_from: 250ms, asleep_for: 100ms, retry_delays: [0s, 0s] }
   in_house(() => with_valves(laundry: manner, options: quiet, process => {
     play(washer_reports([1, 300, 850]), until: 2000)
-    expect order_times(:laundry, Valves.start()) == [1, 300, 400, 850]
+    expect order_times(:laundry) == [1, 300, 400, 850]
     expect timeline(process)
       == usual_lines(1, "laundry", "washer", 1)
         + ["400 ignored a reply that isn't awaited: the laundry valve (order 2)"]
@@ -1431,8 +1418,8 @@ test "a repeat that the main confirms prints just that, and the next closure isn
   manner = Manner { asleep_from: 50ms, asleep_for: 200ms }
   in_house(() => with_valves(laundry: manner, options: quiet, process => {
     play(washer_reports([1, 100, 400]), until: 2000)
-    expect order_times(:laundry, Valves.start()) == [1, 100, 200, 400]
-    expect order_times(:main, Valves.start()) == [300]
+    expect order_times(:laundry) == [1, 100, 200, 400]
+    expect order_times(:main) == [300]
     expect timeline(process)
       == usual_lines(1, "laundry", "washer", 1)
         + ["300 laundry: CLOSED the main valve (order 3)"]
@@ -1460,7 +1447,7 @@ test "a report that joins a closure counts for nothing toward a repeat" {
   in_house(() => with_valves(laundry: Manner { delays: [50ms] }, options: quiet, process => {
     reports = washer_reports([100, 200]) + [(120, "leak tub"), (220, "leak tub"), (300, "leak tub")]
     play((reports + washer_reports([320])).sorted(), until: 2000)
-    expect order_times(:laundry, Valves.start()) == [100, 200, 300]
+    expect order_times(:laundry) == [100, 200, 300]
     expect timeline(process)[2..] == [
       "120 laundry: LEAK at tub",
       "150 laundry: CLOSED the laundry valve (order 1)",
@@ -1480,7 +1467,7 @@ test "a repeat hides no failed send, no trouble and none of a stop's lines" {
     process.signal(:term)
     play(washer_reports([1300, 1400]), until: 1400)
     expect process.wait_for_exit(1s) == 4
-    expect order_times(:laundry, Valves.start()) == [100, 1200, 1300]
+    expect order_times(:laundry) == [100, 1200, 1300]
     expect timeline(process)[3..].filter(line => not line.contains("kitchen: ")) == [
       "200 couldn't send to the laundry valve (order 2)",
       "300 TROUBLE: sensor washer has a low battery",
@@ -1643,7 +1630,7 @@ test "the main gets its order on time after Ctrl-\\ or Ctrl-Z" {
     play(washer_reports([1]), until: 1)
     signal_at(process, 50, signal)
     wait(1s)
-    expect order_times(:main, Valves.start()) == [201]
+    expect order_times(:main) == [201]
     expect process.exit_code() == code
   }))
 }
@@ -1654,7 +1641,7 @@ test "Ctrl-Z prints nothing and leaves it watching, and Ctrl-\\ stops it" {
     play([(300, "leak sink")], until: 300)
     signal_at(process, 500, :quit)
     expect process.wait_for_exit(1ms) == 0
-    expect order_times(:kitchen, Valves.start()) == [300]
+    expect order_times(:kitchen) == [300]
     expect timeline(process)
       == usual_lines(300, "kitchen", "sink", 1)
         + ["500 stopping, with 0 closures to see through", "500 stopped"]
@@ -1757,7 +1744,7 @@ test "a second wet sensor is named, though its reports only ever join the first 
   in_house(
     () => with_valves(laundry: Manner { delays: [300ms] }, options: "--timeout 5s", process => {
       play((washer_reports([1, 500]) + tub_reports([100, 600])).sorted(), until: 1000)
-      expect order_times(:laundry, Valves.start()) == [1, 500]
+      expect order_times(:laundry) == [1, 500]
       expect leak_lines(timeline(process)) == [
         "1 laundry: LEAK at washer",
         "100 laundry: LEAK at tub",
@@ -1785,7 +1772,7 @@ test "a sensor that joins is named once in a closure, and with --quiet-repeats o
   in_house(() => with_valves(laundry: Manner { delays: [300ms] }, options: options, process => {
     play((washer_reports(times) + tub_reports([600, 700, 1100, 2100])).sorted(), until: 2500)
     expect timeline(process) == expected
-    expect order_times(:laundry, Valves.start()) == times
+    expect order_times(:laundry) == times
     expect stop_at_once(process) == 0
   }))
 }
