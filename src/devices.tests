@@ -42,7 +42,7 @@ pub data Heard { valve: FakeValve, is_check: Bool, id: Text, at: MonotonicTime }
 
 pub type Recording { messages: List<Heard> = [], started: MonotonicTime? = none }
 
-pub shared port Valves = Recording { note_start, start, record, heard_by, checks_of }
+pub shared port Valves = Recording { note_start, start, record, orders_of, checks_of }
 
 pub fn Recording.new() -> Recording { Recording {} }
 
@@ -52,8 +52,7 @@ pub fn Recording.start(self) -> MonotonicTime { @started else panic("the command
 
 pub fn Recording.record(edit self, take heard: Heard) { @messages.push(heard) }
 
-// The orders that the valve got.
-pub fn Recording.heard_by(self, valve: FakeValve) -> List<Heard> {
+pub fn Recording.orders_of(self, valve: FakeValve) -> List<Heard> {
   @messages.filter(heard => heard.valve == valve and not heard.is_check)
 }
 
@@ -111,7 +110,7 @@ fn play_valve(valve: FakeValve, manner: Manner) {
     () => next_message(valve, socket),
     heard => {
       Valves.record(heard)
-      of_its_kind = if heard.is_check { Valves.checks_of(valve) } else { Valves.heard_by(valve) }
+      of_its_kind = if heard.is_check { Valves.checks_of(valve) } else { Valves.orders_of(valve) }
       tries = of_its_kind.count(other => other.id == heard.id)
       if tries <= manner.misses { return }
       if 0s <= heard.at - Valves.start() - manner.asleep_from < manner.asleep_for { return }

@@ -20,7 +20,7 @@ fn in_house(scene: fn()) {
 
 // When the valve got each of its orders, in milliseconds from the start.
 fn order_times(valve: FakeValve) -> List<Int> {
-  Valves.heard_by(valve).map(heard => (heard.at - Valves.start()).ms())
+  Valves.orders_of(valve).map(heard => (heard.at - Valves.start()).ms())
 }
 
 // What was printed after the first line, without the times and the random part of the orders' ids.
@@ -42,7 +42,7 @@ test "a leak closes its own branch, and nothing else" {
       "laundry: CLOSED the laundry valve (order 1)",
     ]
     expect order_times(:laundry) == [0]
-    expect Valves.heard_by(:kitchen).is_empty() and Valves.heard_by(:main).is_empty()
+    expect Valves.orders_of(:kitchen).is_empty() and Valves.orders_of(:main).is_empty()
   }))
 }
 
@@ -52,7 +52,7 @@ test "a valve that answers late, or only its last try, spares the main" {
     tell("leak washer")
     wait(10s)
     expect order_times(:laundry) == [0, 1000, 2000]
-    expect Valves.heard_by(:main).is_empty()
+    expect Valves.orders_of(:main).is_empty()
     expect process.stdout().count("CLOSED the laundry valve") == 1
   }))
 }
@@ -138,7 +138,7 @@ test "a second answer to an old order doesn't confirm the next one" {
   in_house(() => with_valves(laundry: silent, process => {
     tell("leak washer")
     wait(100ms)
-    reply = "closed laundry {Valves.heard_by(:laundry)[0].id}"
+    reply = "closed laundry {Valves.orders_of(:laundry)[0].id}"
     for message in [reply, "leak washer", reply] {
       tell(message)
       wait(100ms)
@@ -147,7 +147,7 @@ test "a second answer to an old order doesn't confirm the next one" {
     wait(10s)
     expect process.stdout().count("CLOSED the laundry valve") == 1
     expect process.stdout().count("ignored a reply") == 1
-    expect Valves.heard_by(:main).size == 1
+    expect Valves.orders_of(:main).size == 1
   }))
 }
 
@@ -161,7 +161,7 @@ test "an answer from before a restart confirms nothing" {
     second = start_supervisor()
     tell("leak washer")
     wait(100ms)
-    tell("closed laundry {Valves.heard_by(:laundry)[0].id}")
+    tell("closed laundry {Valves.orders_of(:laundry)[0].id}")
     wait(10s)
     expect second.stdout().contains("ignored a reply")
     expect second.stdout().contains("CLOSED the main valve")
@@ -179,7 +179,7 @@ test "no two runs give their orders the same id" {
       process = start_supervisor()
     }
 
-    expect Set.of(Valves.heard_by(:laundry).map(heard => heard.id)).size == 20
+    expect Set.of(Valves.orders_of(:laundry).map(heard => heard.id)).size == 20
   }))
 }
 
@@ -223,7 +223,7 @@ test "a garbled report closes the main, and shows what followed its first word" 
     for earlier, (datagram, shown) in reports {
       tell(datagram)
       wait(1s)
-      expect Valves.heard_by(:main).size == earlier + 1
+      expect Valves.orders_of(:main).size == earlier + 1
       expect events(process)[3 * earlier..] == [
         "unlisted sensor: LEAK at {shown}",
         "unlisted sensor: closing the main valve (order {earlier + 1})",
@@ -231,7 +231,7 @@ test "a garbled report closes the main, and shows what followed its first word" 
       ]
     }
 
-    expect Valves.heard_by(:laundry).is_empty() and Valves.heard_by(:kitchen).is_empty()
+    expect Valves.orders_of(:laundry).is_empty() and Valves.orders_of(:kitchen).is_empty()
     process.signal(:term)
     expect process.wait_for_exit(1s) == 0
   }))
@@ -257,11 +257,11 @@ test "other unreadable messages order nothing, and any white space may surround 
     for message in ["LEAK washer", "leaks washer", "closed main", ""] { tell(message) }
     wait(1s)
     expect events(process) == List<Text>.filled(4, "ignored a message that couldn't be read")
-    expect FakeValve.all.map(valve => Valves.heard_by(valve).size) == [0, 0, 0]
+    expect FakeValve.all.map(valve => Valves.orders_of(valve).size) == [0, 0, 0]
 
     tell("leak\twasher\r\n")
     wait(1s)
-    expect FakeValve.all.filter(valve => not Valves.heard_by(valve).is_empty()) == [:laundry]
+    expect FakeValve.all.filter(valve => not Valves.orders_of(valve).is_empty()) == [:laundry]
     expect events(process).last() == "laundry: CLOSED the laundry valve (order 1)"
   }))
 }
@@ -314,7 +314,7 @@ test "any datagram orders the valve that its words call for, and prints only pla
   in_house(() => with_valves(process => {
     tell(datagram)
     wait(10s)
-    expect FakeValve.all.filter(valve => not Valves.heard_by(valve).is_empty()) == ordered
+    expect FakeValve.all.filter(valve => not Valves.orders_of(valve).is_empty()) == ordered
     expect process.stdout().bytes.filter(byte => byte is not ' '..='~')
       == "\n".repeat(if ordered.is_empty() { 2 } else { 4 }).bytes
   }))
@@ -774,7 +774,7 @@ test "a valve has its whole timeout, even if its order left late" {
           tell("leak washer")
           tell("noise")
           wait(10s)
-          expect Valves.heard_by(:main).is_empty()
+          expect Valves.orders_of(:main).is_empty()
           expect process.stdout().contains("CLOSED the laundry valve")
         },
       )
@@ -798,7 +798,7 @@ test "however slow the machine is, a timeout passes between each order and the n
       process.signal(:term)
       expect process.wait_for_exit(1m) == 1
 
-      orders = Valves.heard_by(:laundry) + Valves.heard_by(:main)
+      orders = Valves.orders_of(:laundry) + Valves.orders_of(:main)
 
       // A send that takes longer than the timeout is given up, and reported.
       given_up = process.stdout().count("couldn't send")
@@ -822,7 +822,7 @@ test "a reply that came in time counts, even if the program was frozen until aft
           wait(2100ms)
           tell("leak washer")
           wait(20s)
-          expect Valves.heard_by(:main).is_empty()
+          expect Valves.orders_of(:main).is_empty()
           expect process.stdout().contains("CLOSED the laundry valve")
         },
       )
@@ -866,7 +866,7 @@ test "during a stop, a garbled report is a repeat only of the very same bytes" {
     }
 
     expect process.wait_for_exit(3s) == 0
-    expect Valves.heard_by(:main).size == closures
+    expect Valves.orders_of(:main).size == closures
     expect process.stdout().count("unlisted sensor: still wet") == 4 - closures
   }))
 }
@@ -1157,7 +1157,7 @@ test "a valve that doesn't answer its check is in trouble until it answers a lat
           "200 TROUBLE: the laundry valve doesn't answer",
           "1000 OK: the laundry valve answers again",
         ]
-        expect FakeValve.all.all(valve => Valves.heard_by(valve).is_empty())
+        expect FakeValve.all.all(valve => Valves.orders_of(valve).is_empty())
         expect stop_at_once(process) == 0
       },
     )
@@ -1186,7 +1186,7 @@ test "`closed` answers no check, and `ready` confirms no order" {
         play([(300, "leak washer")], until: 600)
         expect order_times(:laundry) == [300, 400]
         expect order_times(:main) == [500]
-        expect Valves.heard_by(:laundry)[0].id != Valves.checks_of(:laundry)[0].id
+        expect Valves.orders_of(:laundry)[0].id != Valves.checks_of(:laundry)[0].id
         expect troubles(process) == ["200 TROUBLE: the laundry valve doesn't answer"]
         expect process.stdout().count("ignored") == 2  // These are the two `closed`.
         expect process.stdout().contains("CLOSED the main valve")
@@ -1349,7 +1349,7 @@ test "in any order of tasks, a leak is seen through while every device is being 
       expect process.wait_for_exit(1m) == 4
     })
 
-    expect Valves.heard_by(:laundry).size == 3
+    expect Valves.orders_of(:laundry).size == 3
     expect process.stdout().count("laundry: CLOSED the main valve") == 1
     expect process.stdout().count("kitchen: CLOSED the kitchen valve") == 1
     during_stop = process.stdout().cut_text("stopping").1 else panic("it has stopped")
@@ -1377,7 +1377,7 @@ test "a puddle stays quiet for as long as it keeps reporting, but only with --qu
   in_house(() => with_valves(options: options, process => {
     play(washer_reports(times), until: 2000)
     expect order_times(:laundry) == times
-    expect Set.of(Valves.heard_by(:laundry).map(heard => heard.id)).size == 5
+    expect Set.of(Valves.orders_of(:laundry).map(heard => heard.id)).size == 5
     expect timeline(process)
       == printed.flat_map(number => usual_lines(times[number - 1], "laundry", "washer", number))
     expect stop_at_once(process) == 0
@@ -1481,7 +1481,7 @@ test "a repeat hides no failed send, no trouble and none of a stop's lines" {
 test "with the longest TIME, a puddle stays quiet" {
   in_house(() => with_valves(options: "--quiet-repeats 300000000h", process => {
     play(washer_reports([100, 100_000_000]), until: 100_001_000)
-    expect Valves.heard_by(:laundry).size == 2
+    expect Valves.orders_of(:laundry).size == 2
     expect timeline(process) == usual_lines(100, "laundry", "washer", 1)
   }))
 }
@@ -1550,7 +1550,7 @@ fn record_run(
       }
 
       play(messages.filter(message => message.0 >= now), until: 60_000)
-      orders = FakeValve.all.flat_map(valve => Valves.heard_by(valve)).map(heard => {
+      orders = FakeValve.all.flat_map(valve => Valves.orders_of(valve)).map(heard => {
         number = heard.id.cut('-').1 else panic("an id has two parts")
         "{(heard.at - Valves.start()).ms()} {heard.valve.name} {number}"
       })
