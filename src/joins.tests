@@ -1,11 +1,10 @@
+import ./moments { at }
 import ./protocol { Order }
 
 const laundry = Zone.branch("laundry")
 const washer = Sensor.named("washer")
 const tub = Sensor.named("tub")
 const start = Decision.start(Order { valve: :branch("laundry"), run: 7, number: 1 })
-
-fn at(elapsed: Duration) -> MonotonicTime { MonotonicTime.distant_past() + elapsed }
 
 test "a joining sensor is named unless its previous report, of any kind, came less than TIME before" {
   (window, gap, is_named) = each<(Duration?, Duration, Bool)>(

@@ -1359,7 +1359,9 @@ test "in any order of tasks, a leak is seen through while every device is being 
 
 const quiet = "{brisk} --quiet-repeats 500ms"
 
-fn washer_reports(times: [Int]) -> List<(Int, Text)> { times.map(at => (at, "leak washer")) }
+fn reports_from(sensor: Str, times: [Int]) -> List<(Int, Text)> {
+  times.map(at => (at, "leak {sensor}"))
+}
 
 // The timeline of a closure whose first valve confirms at once.
 fn usual_lines(at: Int, zone: Str, sensor: Str, number: Int) -> List<Text> {
@@ -1375,7 +1377,7 @@ test "a puddle stays quiet for as long as it keeps reporting, but only with --qu
   (options, printed) = each<(Str, List<Int>)>((quiet, [1, 5]), (brisk, [1, 2, 3, 4, 5]))
   times = [1, 300, 600, 900, 1600]
   in_house(() => with_valves(options: options, process => {
-    play(washer_reports(times), until: 2000)
+    play(reports_from("washer", times), until: 2000)
     expect order_times(:laundry) == times
     expect Set.of(Valves.orders_of(:laundry).map(heard => heard.id)).size == 5
     expect timeline(process)
@@ -1405,7 +1407,7 @@ test "each listed sensor has its own repeats, and an unlisted or garbled one has
 test "a repeat retries quietly, a second answer is still logged, and TIME counts from the first" {
   manner = Manner { asleep_from: 250ms, asleep_for: 100ms, retry_delays: [0s, 0s] }
   in_house(() => with_valves(laundry: manner, options: quiet, process => {
-    play(washer_reports([1, 300, 850]), until: 2000)
+    play(reports_from("washer", [1, 300, 850]), until: 2000)
     expect order_times(:laundry) == [1, 300, 400, 850]
     expect timeline(process)
       == usual_lines(1, "laundry", "washer", 1)
@@ -1417,7 +1419,7 @@ test "a repeat retries quietly, a second answer is still logged, and TIME counts
 test "a repeat that the main confirms prints just that, and the next closure isn't a repeat" {
   manner = Manner { asleep_from: 50ms, asleep_for: 200ms }
   in_house(() => with_valves(laundry: manner, options: quiet, process => {
-    play(washer_reports([1, 100, 400]), until: 2000)
+    play(reports_from("washer", [1, 100, 400]), until: 2000)
     expect order_times(:laundry) == [1, 100, 200, 400]
     expect order_times(:main) == [300]
     expect timeline(process)
@@ -1432,7 +1434,7 @@ test "a repeat that no valve confirms still raises its alarm" {
   manner = Manner { asleep_from: 50ms, asleep_for: 200ms }
   options = "{brisk} --quiet-repeats 1h"
   in_house(() => with_valves(main: silent, laundry: manner, options: options, process => {
-    play(washer_reports([1, 100, 600]), until: 2000)
+    play(reports_from("washer", [1, 100, 600]), until: 2000)
     expect timeline(process)
       == usual_lines(1, "laundry", "washer", 1)
         + [
@@ -1445,8 +1447,9 @@ test "a repeat that no valve confirms still raises its alarm" {
 
 test "a report that joins a closure counts for nothing toward a repeat" {
   in_house(() => with_valves(laundry: Manner { delays: [50ms] }, options: quiet, process => {
-    reports = washer_reports([100, 200]) + [(120, "leak tub"), (220, "leak tub"), (300, "leak tub")]
-    play((reports + washer_reports([320])).sorted(), until: 2000)
+    reports =
+      reports_from("washer", [100, 200]) + [(120, "leak tub"), (220, "leak tub"), (300, "leak tub")]
+    play((reports + reports_from("washer", [320])).sorted(), until: 2000)
     expect order_times(:laundry) == [100, 200, 300]
     expect timeline(process)[2..] == [
       "120 laundry: LEAK at tub",
@@ -1461,11 +1464,11 @@ test "a report that joins a closure counts for nothing toward a repeat" {
 test "a repeat hides no failed send, no trouble and none of a stop's lines" {
   options = "--timeout 1s --check-sensors 1h --quiet-repeats 1h"
   in_house(() => with_valves(kitchen: Manner { delays: [900ms] }, options: options, process => {
-    play(washer_reports([100, 200]), until: 200)
+    play(reports_from("washer", [100, 200]), until: 200)
     Udp.send.answer_next(:refused)
     play([(300, "alive washer low"), (600, "leak sink")], until: 700)
     process.signal(:term)
-    play(washer_reports([1300, 1400]), until: 1400)
+    play(reports_from("washer", [1300, 1400]), until: 1400)
     expect process.wait_for_exit(1s) == 4
     expect order_times(:laundry) == [100, 1200, 1300]
     expect timeline(process)[3..].filter(line => not line.contains("kitchen: ")) == [
@@ -1480,7 +1483,7 @@ test "a repeat hides no failed send, no trouble and none of a stop's lines" {
 
 test "with the longest TIME, a puddle stays quiet" {
   in_house(() => with_valves(options: "--quiet-repeats 300000000h", process => {
-    play(washer_reports([100, 100_000_000]), until: 100_001_000)
+    play(reports_from("washer", [100, 100_000_000]), until: 100_001_000)
     expect Valves.orders_of(:laundry).size == 2
     expect timeline(process) == usual_lines(100, "laundry", "washer", 1)
   }))
@@ -1627,7 +1630,7 @@ fn signal_at(process: HostProcess, at: Int, signal: unix.SignalKind) {
 test "the main gets its order on time after Ctrl-\\ or Ctrl-Z" {
   (signal, code) = each<(unix.SignalKind, Int?)>((:quit, 0), (:tstp, none))
   in_house(() => with_valves(laundry: silent, options: brisk, process => {
-    play(washer_reports([1]), until: 1)
+    play(reports_from("washer", [1]), until: 1)
     signal_at(process, 50, signal)
     wait(1s)
     expect order_times(:main) == [201]
@@ -1722,7 +1725,7 @@ test "the port is free just when it's stopping and its last closure has ended" (
   with Udp = SlowHost { per_order: 100ms * lag },
       Stdout = LateReader { away_for: 1s * reader_away } {
     in_house(() => with_valves(main_valve.manner(), laundry.manner(), process => {
-      play(washer_reports([10]), until: stop_at)
+      play(reports_from("washer", [10]), until: stop_at)
       expect not is_port_free()
       process.signal(:term)
       if stop_at < ends_at {
@@ -1738,12 +1741,13 @@ test "the port is free just when it's stopping and its last closure has ended" (
 
 fn leak_lines(lines: [Text]) -> List<Text> { lines.filter(line => line.contains(": LEAK at ")) }
 
-fn tub_reports(times: [Int]) -> List<(Int, Text)> { times.map(at => (at, "leak tub")) }
-
 test "a second wet sensor is named, though its reports only ever join the first one's closures" {
   in_house(
     () => with_valves(laundry: Manner { delays: [300ms] }, options: "--timeout 5s", process => {
-      play((washer_reports([1, 500]) + tub_reports([100, 600])).sorted(), until: 1000)
+      play(
+        (reports_from("washer", [1, 500]) + reports_from("tub", [100, 600])).sorted(),
+        until: 1000,
+      )
       expect order_times(:laundry) == [1, 500]
       expect leak_lines(timeline(process)) == [
         "1 laundry: LEAK at washer",
@@ -1770,7 +1774,10 @@ test "a sensor that joins is named once in a closure, and with --quiet-repeats o
   expected.sort_by(line => time_of(line))
   options = "--timeout 5s --tries 2{option}"
   in_house(() => with_valves(laundry: Manner { delays: [300ms] }, options: options, process => {
-    play((washer_reports(times) + tub_reports([600, 700, 1100, 2100])).sorted(), until: 2500)
+    play(
+      (reports_from("washer", times) + reports_from("tub", [600, 700, 1100, 2100])).sorted(),
+      until: 2500,
+    )
     expect timeline(process) == expected
     expect order_times(:laundry) == times
     expect stop_at_once(process) == 0

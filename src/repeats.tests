@@ -1,9 +1,9 @@
+import ./moments { at }
+
 const laundry = Zone.branch("laundry")
 const laundry_valve = Valve.branch("laundry")
 const washer = Sensor.named("washer")
 const tub = Sensor.named("tub")
-
-fn at(elapsed: Duration) -> MonotonicTime { MonotonicTime.distant_past() + elapsed }
 
 // Starts a closure of the laundry, and returns whether it's a repeat.
 fn Repeats.starts_repeat(edit self, sensor: Sensor, elapsed: Duration) -> Bool {

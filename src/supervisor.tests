@@ -1,10 +1,10 @@
+import ./moments { at }
+
 const laundry = Zone.branch("laundry")
 const kitchen = Zone.branch("kitchen")
 const washer = Sensor.named("washer")
 
 fn new_supervisor() -> Supervisor { Supervisor(Policy { attempts: 2, timeout: 1s }, run: 7) }
-
-fn at(elapsed: Duration) -> MonotonicTime { MonotonicTime.distant_past() + elapsed }
 
 fn order_for(valve: Str, number: u64) -> Order {
   Order { valve: Valve.named(valve), run: 7, number }

@@ -1,6 +1,6 @@
-const laundry = Valve.branch("laundry")
+import ./moments { at }
 
-fn at(elapsed: Duration) -> MonotonicTime { MonotonicTime.distant_past() + elapsed }
+const laundry = Valve.branch("laundry")
 
 fn new_checks() -> ValveChecks {
   ValveChecks([:main, laundry], Policy { attempts: 2, timeout: 1s }, 1m, run: 8, start: at(0s))
