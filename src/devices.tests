@@ -24,6 +24,16 @@ pub table FakeValve | port: net.Port {
   kitchen           | 7403
 }
 
+// The house doesn't list the last two.
+pub type FakeSensor = washer | tub | sink | attic | cellar
+
+// What a closure's lines begin with, by the sensor that its LEAK line shows.
+pub table zone_of(sensor: Str) -> Text {
+  "washer" or "tub" => "laundry"
+  "sink"            => "kitchen"
+  else              => "unlisted sensor"
+}
+
 // A valve ignores an order's or a check's first `misses` tries, and answers later ones once for
 // each delay.
 pub data Manner {

@@ -9,7 +9,8 @@ import time
 import unix
 import server/scenarios { HostProcess, run_command, wait, write_file }
 import ./devices {
-  FakeValve, Manner, Recording, Valves, house_json, silent, start_supervisor, tell, with_valves,
+  FakeSensor, FakeValve, Manner, Recording, Valves, house_json, silent, start_supervisor, tell,
+  with_valves, zone_of,
 }
 
 with scenarios, Valves = Recording.new()
@@ -885,14 +886,6 @@ test "a garbled report that differs every time can't hold off a stop" {
   }))
 }
 
-table Sensor | zone: Text {
-  washer     | "laundry"
-  tub        | "laundry"
-  sink       | "kitchen"
-  attic      | "unlisted sensor"
-  cellar     | "unlisted sensor"
-}
-
 fn closures_ended(process: HostProcess, zone: Str) -> Int {
   process.stdout().count("{zone}: CLOSED") + process.stdout().count("{zone}: ALARM")
 }
@@ -905,11 +898,11 @@ test "every sensor that gets wet before the exit is followed by a closed valve o
   stop_after: Tenths,
 ) {
   in_house(() => with_valves(main_valve.manner(), laundry.manner(), kitchen.manner(), process => {
-    var ended_before = Map<Sensor, Int>()
+    var ended_before = Map<FakeSensor, Int>()
     for tenth in 0..=70 {
       if process.exit_code() is not none { break }
-      for sensor in Sensor.all.filter(sensor => wet_from[Int(sensor)] == tenth) {
-        ended_before[sensor] = closures_ended(process, sensor.zone)
+      for sensor in FakeSensor.all.filter(sensor => wet_from[Int(sensor)] == tenth) {
+        ended_before[sensor] = closures_ended(process, zone_of(sensor.name))
         tell("leak {sensor.name}")
       }
 
@@ -918,7 +911,9 @@ test "every sensor that gets wet before the exit is followed by a closed valve o
     }
 
     expect process.wait_for_exit(7s) is not none
-    for sensor, count in ended_before { expect closures_ended(process, sensor.zone) > count }
+    for sensor, count in ended_before {
+      expect closures_ended(process, zone_of(sensor.name)) > count
+    }
   }))
 }
 
@@ -1092,10 +1087,10 @@ table Call | first: Text | last: Text {
 }
 
 test "whatever sensors send, the troubles are those of a model that looks at every tenth of a second" (
-  script: [List<(Sensor, Call)>; 12],
+  script: [List<(FakeSensor, Call)>; 12],
 ) {
   var messages = List<(Int, Text)>(), expected = List<Text>(), standing = Set<Text>()
-  var last_heard = Map.of_pairs([(Sensor.washer, 0), (Sensor.tub, 0), (Sensor.sink, 0)])
+  var last_heard = Map.of_pairs([(FakeSensor.washer, 0), (FakeSensor.tub, 0), (FakeSensor.sink, 0)])
   for tenth, calls in script {
     now = 100 * tenth + 50
     for (sensor, call) in calls.first_items(2) {
@@ -1566,18 +1561,18 @@ fn record_run(
 }
 
 // The first two are well-formed reports from the same sensor.
-table Wet | report: Text      | sensor: Text | zone: Text {
-  washer  | "leak washer"     | "washer"     | "laundry"
-  padded  | " leak washer\n"  | "washer"     | "laundry"
-  tub     | "leak tub"        | "tub"        | "laundry"
-  sink    | "leak sink"       | "sink"       | "kitchen"
-  attic   | "leak attic"      | "attic"      | "unlisted sensor"
-  garbled | "leak washer now" | "washer now" | "unlisted sensor"
+table Wet | report: Text      | sensor: Text {
+  washer  | "leak washer"     | "washer"
+  padded  | " leak washer\n"  | "washer"
+  tub     | "leak tub"        | "tub"
+  sink    | "leak sink"       | "sink"
+  attic   | "leak attic"      | "attic"
+  garbled | "leak washer now" | "washer now"
 }
 
-fn Wet.is_listed(self) -> Bool { @zone != "unlisted sensor" }
+fn Wet.is_listed(self) -> Bool { zone_of(@sensor) != "unlisted sensor" }
 
-fn Wet.leak_line(self, at: Int) -> Text { "{at} {@zone}: LEAK at {@sensor}" }
+fn Wet.leak_line(self, at: Int) -> Text { "{at} {zone_of(@sensor)}: LEAK at {@sensor}" }
 
 // Each report has its own millisecond in the tenth, since a tie could go either way in each run.
 fn space_out(script: [(Tenths, Wet)]) -> List<(Int, Wet)> {
@@ -1829,7 +1824,7 @@ test "each closure names the sensor that started it, and once each listed one th
   stop = (500 * stop_after + 50, unix.SignalKind.term)
   run = record_run(quirks.map(quirk => quirk.manner()), "--timeout 1s", messages, [stop])
   named = reports.filter(((at, wet)) => {
-    start = closure_start(run.lines, wet.zone, at) else return false
+    start = closure_start(run.lines, zone_of(wet.sensor), at) else return false
     start == at
       or (wet.is_listed() and not has_reported(reports, wet.sensor, from: start, until: at))
   })
@@ -1938,7 +1933,7 @@ table Stray     | message: Text {
 }
 
 test "whatever messages come first, each device that then dies is found on time" (
-  calls: [(Sensor, Call); 4],
+  calls: [(FakeSensor, Call); 4],
   strays: [Stray; 2],
   dies_after: [Tenths; 3],  // by valve
 ) {
@@ -1949,7 +1944,7 @@ test "whatever messages come first, each device that then dies is found on time"
   })
 
   var messages = List<(Int, Text)>()
-  var last_heard = Map.of_pairs([(Sensor.washer, 0), (Sensor.tub, 0), (Sensor.sink, 0)])
+  var last_heard = Map.of_pairs([(FakeSensor.washer, 0), (FakeSensor.tub, 0), (FakeSensor.sink, 0)])
   for index, (sensor, call) in calls {
     at = 10 * index + 10
     messages.push((at, "{call.first} {sensor.name}{call.last}"))
