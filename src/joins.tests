@@ -1,4 +1,4 @@
-import ./moments { at }
+import ./harness/moments { at }
 import ./protocol { Order }
 
 const laundry = Zone.branch("laundry")

@@ -5,32 +5,21 @@ import exec
 import net
 import sim
 import tasks
-import time
 import unix
 import server/scenarios { HostProcess, run_command, wait, write_file }
-import ./devices {
-  FakeSensor, FakeValve, Manner, Recording, Valves, house_json, silent, start_supervisor, tell,
-  with_valves, zone_of,
+import ./harness/devices {
+  FakeSensor, FakeValve, Manner, Recording, Valves, house_json, prompt, silent, start_supervisor,
+  tell, with_valves, zone_of,
+}
+import ./harness/story {
+  brisk, check_times, events, order_times, play, record_run, reports_from, signal_at, stop_at_once,
+  time_of, timeline, troubles, usual_lines,
 }
 
 with scenarios, Valves = Recording.new()
 
-fn in_house(scene: fn()) {
+pub fn in_house(scene: fn()) {
   scenarios.run(main, autostart: false, files: [("house.json", house_json)], scene)
-}
-
-// When the valve got each of its orders, in milliseconds from the start.
-fn order_times(valve: FakeValve) -> List<Int> {
-  Valves.orders_of(valve).map(heard => (heard.at - Valves.start()).ms())
-}
-
-// What was printed after the first line, without the times and the random part of the orders' ids.
-fn events(process: HostProcess) -> List<Text> {
-  process.stdout().lines()[1..].map(line => {
-    event = line.cut(' ').1 else panic("a line begins with the time")
-    (start, some(id)) = event.cut_text("(order ") else return "{event}"
-    "{start}(order {id.cut('-').1 else panic("an id has two parts")}"
-  })
 }
 
 test "a leak closes its own branch, and nothing else" {
@@ -936,37 +925,6 @@ test "an alarm is seen even though the output's reader has gone" {
   })
 }
 
-// The events, each after its time in milliseconds from the start. The simulated clock moves in
-// whole milliseconds, and makes up the digits after those.
-fn timeline(process: HostProcess) -> List<Text> {
-  times = process.stdout().lines().map(line => {
-    time.parse(line.cut(' ').0) else panic("a line begins with the time")
-  })
-
-  lines = events(process)
-  List.filled_by(lines.size, at => "{times[at + 1].ms() - times[0].ms()} {lines[at]}")
-}
-
-fn troubles(process: HostProcess) -> List<Text> {
-  timeline(process).filter(line => line.contains(" TROUBLE: ") or line.contains(" OK: "))
-}
-
-// Sends each message at its time in milliseconds from the start, and returns at `until`.
-fn play(messages: [(Int, Text)], until: Int) {
-  start = Valves.start()
-  for (at, message) in messages {
-    wait(start + 1ms * at - Clock.monotonic())
-    tell(message)
-  }
-
-  wait(start + 1ms * until - Clock.monotonic())
-}
-
-fn stop_at_once(process: HostProcess) -> Int? {
-  process.signal(:term)
-  process.wait_for_exit(1ms)
-}
-
 test "a silent sensor is reported once, until its next `alive` or well-formed leak report" {
   in_house(() => with_valves(options: "--check-sensors 1s", process => {
     play(
@@ -1041,8 +999,6 @@ test "sensors that keep in touch are never called silent, however long the progr
     }))
   }
 }
-
-const brisk = "--timeout 100ms --tries 2"
 
 test "a low battery, a misspelled name and a silence each print one line as they begin and end" {
   in_house(() => with_valves(options: "{brisk} --check-sensors 500ms", process => {
@@ -1128,11 +1084,6 @@ test "whatever sensors send, the troubles are those of a model that looks at eve
     expect stop_at_once(process) == if standing.is_empty() { 0 } else { 4 }
     expect troubles(process).sorted() == expected.sorted()
   }))
-}
-
-// When each valve got its checks, in milliseconds from the start.
-fn check_times() -> List<List<Int>> {
-  FakeValve.all.map(valve => Valves.checks_of(valve).map(heard => (heard.at - Valves.start()).ms()))
 }
 
 test "a valve that doesn't answer its check is in trouble until it answers a later one" {
@@ -1354,20 +1305,6 @@ test "in any order of tasks, a leak is seen through while every device is being 
 
 const quiet = "{brisk} --quiet-repeats 500ms"
 
-fn reports_from(sensor: Str, times: [Int]) -> List<(Int, Text)> {
-  times.map(at => (at, "leak {sensor}"))
-}
-
-// The timeline of a closure whose first valve confirms at once.
-fn usual_lines(at: Int, zone: Str, sensor: Str, number: Int) -> List<Text> {
-  valve = if zone == "unlisted sensor" { "main" } else { zone }
-  [
-    "{at} {zone}: LEAK at {sensor}",
-    "{at} {zone}: closing the {valve} valve (order {number})",
-    "{at} {zone}: CLOSED the {valve} valve (order {number})",
-  ]
-}
-
 test "a puddle stays quiet for as long as it keeps reporting, but only with --quiet-repeats" {
   (options, printed) = each<(Str, List<Int>)>((quiet, [1, 5]), (brisk, [1, 2, 3, 4, 5]))
   times = [1, 300, 600, 900, 1600]
@@ -1527,39 +1464,6 @@ fn is_latest_a_repeat(lines: [Text], up_to: Int, branch: Str, window: Int) -> Bo
   ending.1.starts_with("CLOSED the {branch} valve") and own[start].0 - ending.0 < window
 }
 
-// What a run did. Each order is its time, its valve and its number.
-data Run { orders: List<Text>, lines: List<Text>, exit_code: Int? }
-
-// The messages go on after a stop.
-fn record_run(
-  manners: [Manner],
-  options: Str,
-  messages: [(Int, Text)],
-  signals: [(Int, unix.SignalKind)],
-) -> Run {
-  var run: Run? = none
-  with Valves = Recording.new() {
-    in_house(() => with_valves(manners[0], manners[1], manners[2], options, process => {
-      var now = 0
-      for (at, signal) in signals {
-        play(messages.filter(message => now <= message.0 < at), until: at)
-        process.signal(signal)
-        now = at
-      }
-
-      play(messages.filter(message => message.0 >= now), until: 60_000)
-      orders = FakeValve.all.flat_map(valve => Valves.orders_of(valve)).map(heard => {
-        number = heard.id.cut('-').1 else panic("an id has two parts")
-        "{(heard.at - Valves.start()).ms()} {heard.valve.name} {number}"
-      })
-
-      run = Run { orders, lines: timeline(process), exit_code: process.exit_code() }
-    }))
-  }
-
-  run else panic("the story was played")
-}
-
 // The first two are well-formed reports from the same sensor.
 table Wet | report: Text      | sensor: Text {
   washer  | "leak washer"     | "washer"
@@ -1583,10 +1487,6 @@ fn space_out(script: [(Tenths, Wet)]) -> List<(Int, Wet)> {
   }
 
   reports
-}
-
-fn time_of(line: Str) -> Int {
-  line.cut(' ').0.to_int() else panic("a line begins with its time")
 }
 
 // Whether the sensor reported at `from` or later, and before `until`.
@@ -1615,11 +1515,6 @@ test "--quiet-repeats changes no order and no exit code, and hides just the line
   expect quieted.orders == usual.orders
   expect quieted.exit_code == usual.exit_code and usual.exit_code is not none
   expect quieted.lines == without_repeats(usual.lines, reports, window_ms)
-}
-
-fn signal_at(process: HostProcess, at: Int, signal: unix.SignalKind) {
-  play([], until: at)
-  process.signal(signal)
 }
 
 test "the main gets its order on time after Ctrl-\\ or Ctrl-Z" {

@@ -1,4 +1,4 @@
-import ./moments { at }
+import ./harness/moments { at }
 
 const laundry = Zone.branch("laundry")
 const laundry_valve = Valve.branch("laundry")

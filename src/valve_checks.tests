@@ -1,4 +1,4 @@
-import ./moments { at }
+import ./harness/moments { at }
 
 const laundry = Valve.branch("laundry")
 
