@@ -3,14 +3,15 @@
 
 import exec
 import net
-import sim
 import tasks
 import unix
 import server/scenarios { HostProcess, run_command, wait, write_file }
 import ./harness/devices {
-  FakeSensor, FakeValve, Manner, Recording, Valves, house_json, prompt, silent, start_supervisor,
-  tell, with_valves, zone_of,
+  FakeSensor, FakeValve, Manner, Recording, Valves, house_json, silent, start_supervisor, tell,
+  with_valves, zone_of,
 }
+import ./harness/faults { LateReader, SlowHost, StalledLink }
+import ./harness/inputs { Call, Lag, Quirk, Tenths, Wet, has_reported, space_out }
 import ./harness/story {
   brisk, check_times, events, order_times, play, record_run, reports_from, signal_at, stop_at_once,
   time_of, timeline, troubles, usual_lines,
@@ -560,26 +561,6 @@ test "an alarm is printed even though an earlier line couldn't be" {
   }))
 }
 
-// How a valve behaves, and so how many messages it gets and whether it confirms within its tries.
-table Quirk | misses: Int | delay: Duration? | echo: Duration? | tries: Int | confirms: Bool {
-  prompt    | 0           | 0s               | none            | 1          | true
-  twice     | 0           | 100ms            | 4100ms          | 1          | true
-  late      | 0           | 1500ms           | none            | 2          | true
-  drowsy    | 2           | 900ms            | 900ms           | 3          | true
-  too_late  | 0           | 3100ms           | 5100ms          | 3          | false
-  silent    | 0           | none             | none            | 3          | false
-}
-
-fn Quirk.manner(self) -> Manner {
-  Manner { misses: @misses, delays: [@delay, @echo].filter_map(delay => delay) }
-}
-
-fn Quirk.order_times(self, first: Int) -> List<Int> {
-  List.filled_by(@tries, earlier => first + 1000 * earlier)
-}
-
-type Tenths = Int where 0 <= it <= 70
-
 test "two leaks keep their own timetables, whatever the valves do and whenever the stop comes" (
   main_valve: Quirk,
   laundry: Quirk,
@@ -662,28 +643,6 @@ test "in any order of tasks, leaks that come just before a stop are seen through
   }))
 }
 
-// A network on which sending to the laundry valve hangs.
-data StalledLink {}
-
-StalledLink is Udp {
-  forward listen,
-    connect,
-    connect_public,
-    write,
-    write_all,
-    send_public,
-    receive,
-    receive_now,
-    reply,
-    reply_all,
-    close
-
-  fn send(self, socket: net.Socket, to: Host, port: net.Port, bytes: [u8]) -> Udp.send {
-    if port == FakeValve.laundry.port { _ = tasks.sleep(1h) }
-    Udp.send(socket, to, port, bytes)
-  }
-}
-
 test "an order that hangs as it's sent delays no other" with Udp = StalledLink {} {
   in_house(() => with_valves(process => {
     tell("leak washer")
@@ -719,41 +678,6 @@ test "more hanging orders than the queue holds delay no other" with Udp = Stalle
   })
 }
 
-// A machine that takes a while to send each order or check, and does nothing else while it reads
-// "noise", or just after it has found the socket empty.
-data SlowHost {
-  per_order: Duration = 0s,
-  per_check: Duration = 0s,
-  per_noise: Duration = 0s,
-  per_empty: Duration = 0s,
-}
-
-SlowHost is Udp {
-  forward listen,
-    connect,
-    connect_public,
-    write,
-    write_all,
-    send_public,
-    receive,
-    reply,
-    reply_all,
-    close
-
-  fn send(self, socket: net.Socket, to: Host, port: net.Port, bytes: [u8]) -> Udp.send {
-    if bytes.starts_with("close ") { _ = tasks.sleep(@per_order) }
-    if bytes.starts_with("check ") { _ = tasks.sleep(@per_check) }
-    Udp.send(socket, to, port, bytes)
-  }
-
-  fn receive_now(self, socket: net.Socket, edit into: List<u8>, max_bytes: Int) -> Udp.receive_now {
-    received = Udp.receive_now(socket, edit into, max_bytes)
-    if into == "noise" { sim.block_core(@per_noise) }
-    if received is :empty { sim.block_core(@per_empty) }
-    received
-  }
-}
-
 test "a valve has its whole timeout, even if its order left late" {
   with Udp = each(SlowHost { per_order: 900ms }, SlowHost { per_noise: 1s }) {
     in_house(
@@ -771,8 +695,6 @@ test "a valve has its whole timeout, even if its order left late" {
     )
   }
 }
-
-type Lag = Int where 0 <= it <= 9
 
 test "however slow the machine is, a timeout passes between each order and the next step" (
   lag: Lag,
@@ -1031,15 +953,6 @@ test "a low battery, a misspelled name and a silence each print one line as they
     expect check_times() == [[], [], []]
     expect stop_at_once(process) == 4
   }))
-}
-
-// What a sensor may send.
-table Call | first: Text | last: Text {
-  alive    | "alive"     | ""
-  low      | "alive"     | " low"
-  flat     | "alive"     | " flat"
-  leak     | "leak"      | ""
-  garbled  | "leak"      | " now"
 }
 
 test "whatever sensors send, the troubles are those of a model that looks at every tenth of a second" (
@@ -1464,36 +1377,6 @@ fn is_latest_a_repeat(lines: [Text], up_to: Int, branch: Str, window: Int) -> Bo
   ending.1.starts_with("CLOSED the {branch} valve") and own[start].0 - ending.0 < window
 }
 
-// The first two are well-formed reports from the same sensor.
-table Wet | report: Text      | sensor: Text {
-  washer  | "leak washer"     | "washer"
-  padded  | " leak washer\n"  | "washer"
-  tub     | "leak tub"        | "tub"
-  sink    | "leak sink"       | "sink"
-  attic   | "leak attic"      | "attic"
-  garbled | "leak washer now" | "washer now"
-}
-
-fn Wet.is_listed(self) -> Bool { zone_of(@sensor) != "unlisted sensor" }
-
-fn Wet.leak_line(self, at: Int) -> Text { "{at} {zone_of(@sensor)}: LEAK at {@sensor}" }
-
-// Each report has its own millisecond in the tenth, since a tie could go either way in each run.
-fn space_out(script: [(Tenths, Wet)]) -> List<(Int, Wet)> {
-  var reports = List<(Int, Wet)>(), now = 0
-  for (gap, wet) in script {
-    now += 100 * (gap / 2) + 2
-    reports.push((now, wet))
-  }
-
-  reports
-}
-
-// Whether the sensor reported at `from` or later, and before `until`.
-fn has_reported(reports: [(Int, Wet)], sensor: Str, from: Int, until: Int) -> Bool {
-  reports.any(((at, wet)) => wet.sensor == sensor and from <= at < until)
-}
-
 test "--quiet-repeats changes no order and no exit code, and hides just the lines that a model does" (
   quirks: [Quirk; 3],  // by valve
   asleep: (Tenths, Tenths),
@@ -1571,19 +1454,6 @@ test "whatever keys are pressed, a run is the same as with a SIGTERM for each th
   manners = quirks.map(quirk => quirk.manner())
   expect record_run(manners, "--timeout 1s", messages, signals)
     == record_run(manners, "--timeout 1s", messages, stops)
-}
-
-// Standard output, with a reader that takes nothing until this long after the start.
-data LateReader { away_for: Duration }
-
-LateReader is Stdout {
-  forward write, flush
-
-  fn write_unbuffered(self, data: [u8], more_ms: Int) -> Stdout.write_unbuffered {
-    time_left = Valves.start() + @away_for - Clock.monotonic()
-    if time_left > 0s and tasks.sleep(time_left) is not :woke { return :canceled }
-    Stdout.write_unbuffered(data, more_ms)
-  }
 }
 
 fn is_port_free() -> Bool {
