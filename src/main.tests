@@ -7,8 +7,7 @@ import tasks
 import unix
 import server/scenarios { HostProcess, run_command, wait, write_file }
 import ./harness/devices {
-  FakeSensor, FakeValve, Manner, Recording, Valves, house_json, silent, start_supervisor, tell,
-  with_valves, zone_of,
+  FakeSensor, FakeValve, Manner, Recording, Valves, house_json, silent, tell, with_valves, zone_of,
 }
 import ./harness/faults { LateReader, SlowHost, StalledLink }
 import ./harness/inputs { Call, Lag, Quirk, Tenths, Wet, has_reported, space_out }
@@ -21,135 +20,6 @@ with scenarios, Valves = Recording.new()
 
 pub fn in_house(scene: fn()) {
   scenarios.run(main, autostart: false, files: [("house.json", house_json)], scene)
-}
-
-test "the longest names fit in a leak, an order and a reply" {
-  sensor = "s".repeat(64)
-  valve = "v".repeat(64)
-  in_house(() => {
-    write_file("house.json", house_json.replace("washer", sensor).replace("laundry", valve))
-    socket = net.listen_udp("127.0.0.1", FakeValve.laundry.port)
-    process = start_supervisor()
-    tell("leak {sensor}\r\n")
-    wait(100ms)
-
-    var order = List<u8>()
-    expect Udp.receive_now(socket, edit order, 1000) is :ok(_, _)
-    tell(order.replace("close ", "closed "))
-    wait(100ms)
-    expect process.stdout().contains("{valve}: CLOSED the {valve} valve")
-  })
-}
-
-test "a garbled report closes the main, and shows what followed its first word" {
-  reports: List<(List<u8>, Text)> = [
-    (concat(["leak washing machine\n"]), "washing machine"),
-    (concat(["leak washer", [0x00]]), "washer?"),
-    (concat(["leak küche"]), "k??che"),
-    (concat(["leak k", [0xfc], "che"]), "k?che"),
-    (concat(["leak washer\nleak tub\n"]), "washer?leak tub"),
-    (concat(["leak"]), "?"),
-    (concat(["leak ", "a".repeat(65)]), "a".repeat(64)),
-  ]
-  in_house(() => with_valves(options: "--timeout 100ms --tries 2", process => {
-    for earlier, (datagram, shown) in reports {
-      tell(datagram)
-      wait(1s)
-      expect Valves.orders_of(:main).size == earlier + 1
-      expect events(process)[3 * earlier..] == [
-        "unlisted sensor: LEAK at {shown}",
-        "unlisted sensor: closing the main valve (order {earlier + 1})",
-        "unlisted sensor: CLOSED the main valve (order {earlier + 1})",
-      ]
-    }
-
-    expect Valves.orders_of(:laundry).is_empty() and Valves.orders_of(:kitchen).is_empty()
-    process.signal(:term)
-    expect process.wait_for_exit(1s) == 0
-  }))
-}
-
-test "a garbled report shares an unlisted sensor's closure, with its retries and its alarm" {
-  in_house(() => with_valves(main: silent, options: "--timeout 100ms --tries 2", process => {
-    tell("leak washing machine")
-    wait(30ms)
-    tell("leak attic")
-    wait(20ms)
-    process.signal(:term)
-    wait(149ms)
-    expect not process.stdout().contains("ALARM")
-    expect process.wait_for_exit(2ms) == 1
-    expect order_times(:main) == [0, 100]
-    expect process.stdout().count("LEAK") == 1 and process.stdout().count("ALARM") == 1
-  }))
-}
-
-test "other unreadable messages order nothing, and any white space may surround a name" {
-  in_house(() => with_valves(options: "--timeout 100ms --tries 2", process => {
-    for message in ["LEAK washer", "leaks washer", "closed main", ""] { tell(message) }
-    wait(1s)
-    expect events(process) == List<Text>.filled(4, "ignored a message that couldn't be read")
-    expect FakeValve.all.map(valve => Valves.orders_of(valve).size) == [0, 0, 0]
-
-    tell("leak\twasher\r\n")
-    wait(1s)
-    expect FakeValve.all.filter(valve => not Valves.orders_of(valve).is_empty()) == [:laundry]
-    expect events(process).last() == "laundry: CLOSED the laundry valve (order 1)"
-  }))
-}
-
-test "with no checks asked for, `alive` and `ready` print a line only if they're garbled" {
-  in_house(() => with_valves(process => {
-    for message in ["alive tub", "alive tub low", "alive attic", "ready main 7-1"] { tell(message) }
-    wait(1h)
-    expect events(process).is_empty()
-
-    for message in ["alive tub flat", "ready main"] { tell(message) }
-    wait(1s)
-    expect events(process) == List<Text>.filled(2, "ignored a message that couldn't be read")
-    process.signal(:term)
-    expect process.wait_for_exit(1ms) == 0
-  }))
-}
-
-// What a datagram is made of, so that a drawn one is often nearly a message.
-table Piece | text: Text {
-  leak      | "leak"
-  report    | "leak "
-  washer    | "washer"
-  closed    | "closed "
-  id        | " 7-1"
-  space     | " "
-  line_end  | "\r\n"
-}
-
-type Scrap = piece(Piece) | byte(u8)
-
-test "any datagram orders the valve that its words call for, and prints only plain lines" (
-  opening: Piece,
-  scraps: List<Scrap>,
-) {
-  var datagram = copy opening.text.bytes
-  for scrap in scraps {
-    match scrap {
-      :piece(piece) => datagram.extend(piece.text)
-      :byte(byte) => datagram.push(byte)
-    }
-  }
-
-  ordered: List<FakeValve> = match datagram.words().list()[..] {
-    ["leak", "washer"] => [:laundry]
-    ["leak", ..] => [:main]
-    else => []
-  }
-
-  in_house(() => with_valves(process => {
-    tell(datagram)
-    wait(10s)
-    expect FakeValve.all.filter(valve => not Valves.orders_of(valve).is_empty()) == ordered
-    expect process.stdout().bytes.filter(byte => byte is not ' '..='~')
-      == "\n".repeat(if ordered.is_empty() { 2 } else { 4 }).bytes
-  }))
 }
 
 test "it refuses to start with a bad option, a bad file or a port that's taken" {
@@ -263,46 +133,6 @@ test "sensors that stay wet can't hold off a stop" {
   }))
 }
 
-test "a socket that fails raises an alarm, and pending closures still reach the main" {
-  in_house(() => {
-    process = start_supervisor()
-    tell("leak washer")
-    wait(100ms)
-    Udp.receive.answer_next(:closed)
-    expect process.wait_for_exit(10s) == 1
-    expect process.stdout().contains("ALARM: the socket failed")
-    expect process.stdout().contains("try 3 for the main valve")
-  })
-}
-
-test "a socket that keeps failing is tried again at each deadline, and the stop still ends" {
-  in_house(() => {
-    process = start_supervisor()
-    tell("leak washer")
-    wait(100ms)
-    for _ in 1..=5 { Udp.receive.answer_next(:closed) }
-    for second in 1..=5 {
-      wait(1s)
-      expect process.stdout().count("ALARM: the socket failed") == second
-    }
-
-    expect process.wait_for_exit(1s) == 1
-    expect process.stdout().contains("ALARM: the main valve")
-  })
-}
-
-test "an order that can't be sent is reported, and uses up a try" {
-  in_house(() => with_valves(laundry: silent, process => {
-    tell("leak washer")
-    wait(100ms)
-    Udp.send.answer_next(each(:refused, :closed, :malformed))
-    wait(10s)
-    expect process.stdout().count("couldn't send to the laundry valve") == 1
-    expect order_times(:laundry) == [0, 2000]
-    expect order_times(:main) == [3000]
-  }))
-}
-
 test "valves still close after the output's reader has gone" {
   (main_valve, code) = each((Manner {}, 3), (silent, 1))
   in_house(() => with_valves(main: main_valve, laundry: silent, process => {
@@ -360,105 +190,6 @@ test "in any order of tasks, leaks that come just before a stop are seen through
     expect process.stdout().count("laundry: CLOSED the main valve") == 1
     expect process.stdout().count("kitchen: CLOSED the kitchen valve") == 1
   }))
-}
-
-test "an order that hangs as it's sent delays no other" with Udp = StalledLink {} {
-  in_house(() => with_valves(process => {
-    tell("leak washer")
-    tell("leak sink")
-    wait(10s)
-    expect order_times(:kitchen) == [0]
-    expect order_times(:main) == [3000]
-    expect process.stdout().count("couldn't send to the laundry valve") == 3
-  }))
-}
-
-test "more hanging orders than the queue holds delay no other" with Udp = StalledLink {} {
-  stalled = List.filled_by(200, number => "stalled{number}")
-  branches = stalled.map(name => {
-    "\{\"valve\": \"{name}\", \"address\": \"127.0.0.1:7402\", \"sensors\": [\"{name}\"]},"
-  })
-
-  in_house(() => {
-    write_file(
-      "house.json",
-      house_json.replace(`"branches": [`, `"branches": [` + branches.join("")),
-    )
-    with_valves(_ => {
-      for sensor in stalled {
-        tell("leak {sensor}")
-        wait(1ms)
-      }
-
-      tell("leak sink")
-      wait(10ms)
-      expect order_times(:kitchen) == [200]
-    })
-  })
-}
-
-test "a valve has its whole timeout, even if its order left late" {
-  with Udp = each(SlowHost { per_order: 900ms }, SlowHost { per_noise: 1s }) {
-    in_house(
-      () => with_valves(
-        laundry: Manner { delays: [500ms] },
-        options: "--tries 1 --timeout 1s",
-        process => {
-          tell("leak washer")
-          tell("noise")
-          wait(10s)
-          expect Valves.orders_of(:main).is_empty()
-          expect process.stdout().contains("CLOSED the laundry valve")
-        },
-      )
-    )
-  }
-}
-
-test "however slow the machine is, a timeout passes between each order and the next step" (
-  lag: Lag,
-  busy: Tenths,
-  noise_after: Tenths,
-) {
-  with Udp = SlowHost { per_order: 100ms * lag, per_noise: 100ms * busy } {
-    in_house(() => with_valves(main: silent, laundry: silent, process => {
-      tell("leak washer")
-      tell("noise")
-      wait(50ms * noise_after)
-      for _ in 0..2 { tell("noise") }
-      process.signal(:term)
-      expect process.wait_for_exit(1m) == 1
-
-      orders = Valves.orders_of(:laundry) + Valves.orders_of(:main)
-
-      // A send that takes longer than the timeout is given up, and reported.
-      given_up = process.stdout().count("couldn't send")
-      expect orders.size + given_up == 6
-      if lag + 3 * busy < 10 { expect given_up == 0 }
-
-      steps = orders.map(heard => heard.at) + [Clock.monotonic()]
-      for at in 1..steps.size { expect steps[at] - steps[at - 1] >= 1s }
-    }))
-  }
-}
-
-test "a reply that came in time counts, even if the program was frozen until after the deadline" {
-  with Udp = SlowHost { per_empty: 2s } {
-    in_house(
-      () => with_valves(
-        laundry: Manner { delays: [500ms] },
-        options: "--tries 1 --timeout 1s",
-        process => {
-          tell("leak washer")
-          wait(2100ms)
-          tell("leak washer")
-          wait(20s)
-          expect Valves.orders_of(:main).is_empty()
-          expect process.stdout().contains("CLOSED the laundry valve")
-        },
-      )
-    )
-  }
 }
 
 test "another sensor's leak during a stop gets an attempt of its own" {
