@@ -13,6 +13,24 @@ pub fn in_house(scene: fn()) {
   scenarios.run(main, autostart: false, files: [("house.json", house_json)], scene)
 }
 
+test "the help lists each option" {
+  help = """
+    usage: leakguard [options] FILE
+    Closes water valves when sensors report leaks.
+      FILE                  the house's valves and sensors, as JSON
+      --timeout TIME        how long a valve has to answer each try, 100ms or more (5s by default)
+      --tries N             how many times each valve is sent its order (3 by default)
+      --check-valves TIME   check each valve this long after its last check, 100ms or more
+      --check-sensors TIME  report a sensor that's silent for this long, 100ms or more
+      --quiet-repeats TIME  hide a sensor's closure this soon after its last, 100ms or more
+      -h, --help
+    """
+  in_house(() => {
+    outcome = run_command("--help")
+    expect outcome.exit_code == 0 and outcome.stdout == "{help}\n"
+  })
+}
+
 test "it refuses to start with a bad option, a bad file or a port that's taken" {
   (arguments, complaint) = each(
     ("house.json --tries 0", "must be at least 1"),
@@ -31,6 +49,9 @@ test "it refuses to start with a bad option, a bad file or a port that's taken" 
     ("spaced.json", "must be 1 to 64 letters"),
     ("two_branches.json", "tub is listed twice"),
     ("one_branch.json --quiet-repeats 700ms", "washer is listed twice"),
+    ("two_mains.json", "two valves are named main"),
+    ("host_name.json", "isn't an IPv4 address and a port"),
+    ("far_valve.json", "the valve kitchen can't be reached"),
     ("house.json", "7400"),
   )
   in_house(() => with_valves(_ => {
@@ -38,6 +59,9 @@ test "it refuses to start with a bad option, a bad file or a port that's taken" 
     write_file("spaced.json", house_json.replace("washer", "the washer"))
     write_file("two_branches.json", house_json.replace(`"sink"`, `"sink", "tub"`))
     write_file("one_branch.json", house_json.replace(`"tub"`, `"tub", "washer"`))
+    write_file("two_mains.json", house_json.replace("kitchen", "main"))
+    write_file("host_name.json", house_json.replace("127.0.0.1:7403", "kitchen.lan:7403"))
+    write_file("far_valve.json", house_json.replace("127.0.0.1:7403", "192.168.1.20:7403"))
     outcome = run_command(arguments)
     expect outcome.exit_code == 2 and outcome.stdout == ""
     expect outcome.stderr.contains(complaint)

@@ -10,6 +10,7 @@ import ../harness/faults { SlowHost, StalledLink }
 import ../harness/inputs { Call, Lag, Quirk, Tenths }
 import ../harness/story {
   brisk, check_times, events, order_times, play, record_run, stop_at_once, timeline, troubles,
+  usual_lines,
 }
 import ../main { in_house }
 
@@ -177,6 +178,19 @@ test "`closed` answers no check, and `ready` confirms no order" {
         expect stop_at_once(process) == 4
       },
     )
+  )
+}
+
+test "confirming an order doesn't end a valve's trouble" {
+  options = "{brisk} --check-valves 10s"
+  in_house(
+    () => with_valves(laundry: Manner { ignores_checks: true }, options: options, process => {
+      play([(300, "leak washer")], until: 500)
+      expect timeline(process)
+        == ["200 TROUBLE: the laundry valve doesn't answer"]
+          + usual_lines(300, "laundry", "washer", 1)
+      expect stop_at_once(process) == 4
+    })
   )
 }
 

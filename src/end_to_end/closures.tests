@@ -7,7 +7,7 @@ import ../harness/devices {
   FakeValve, Manner, Recording, Valves, silent, start_supervisor, tell, with_valves,
 }
 import ../harness/inputs { Quirk, Tenths }
-import ../harness/story { events, order_times }
+import ../harness/story { brisk, events, order_times, play, stop_at_once, timeline }
 import ../main { in_house }
 
 with scenarios, Valves = Recording.new()
@@ -251,6 +251,18 @@ test "closures whose time runs out at the same moment all move on at that moment
     expect order_times(:kitchen) == [0, 1000, 2000]
     expect order_times(:main) == [0, 1000, 2000, 3000, 3000, 4000, 4000, 5000, 5000]
     expect process.stdout().count("ALARM") == 3
+  }))
+}
+
+test "an alarm can follow the main's confirmation of another leak's order" {
+  main_valve = Manner { delays: [50ms], asleep_from: 205ms, asleep_for: 1h }
+  in_house(() => with_valves(main_valve, silent, silent, brisk, process => {
+    play([(0, "leak washer"), (10, "leak sink")], until: 700)
+    expect timeline(process).filter(line => line.contains("CLOSED") or line.contains("ALARM")) == [
+      "250 laundry: CLOSED the main valve (order 3)",
+      "410 kitchen: ALARM: the main valve (order 4) never answered. SHUT OFF THE WATER BY HAND.",
+    ]
+    expect stop_at_once(process) == 1
   }))
 }
 

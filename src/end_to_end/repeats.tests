@@ -101,6 +101,22 @@ test "a report that joins a closure counts for nothing toward a repeat" {
   }))
 }
 
+test "a sensor that joins a repeat without a line isn't named later in it" {
+  manner = Manner { delays: [500ms] }
+  in_house(() => with_valves(laundry: manner, options: "--quiet-repeats 300ms", process => {
+    reports = reports_from("washer", [0, 550]) + reports_from("tub", [400, 600, 950])
+    play(reports.sorted(), until: 1200)
+    expect order_times(:laundry) == [0, 550]
+    expect timeline(process) == [
+      "0 laundry: LEAK at washer",
+      "0 laundry: closing the laundry valve (order 1)",
+      "400 laundry: LEAK at tub",
+      "500 laundry: CLOSED the laundry valve (order 1)",
+    ]
+    expect stop_at_once(process) == 0
+  }))
+}
+
 test "a repeat hides no failed send, no trouble and none of a stop's lines" {
   options = "--timeout 1s --check-sensors 1h --quiet-repeats 1h"
   in_house(() => with_valves(kitchen: Manner { delays: [900ms] }, options: options, process => {

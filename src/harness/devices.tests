@@ -43,6 +43,7 @@ pub data Manner {
   asleep_from: Duration = 0s,            // from the command's start
   asleep_for: Duration = 0s,
   swaps_answers: Bool = false,  // `closed` to a check, and `ready` to an order
+  ignores_checks: Bool = false,
 }
 
 pub const prompt = Manner {}
@@ -122,7 +123,7 @@ fn play_valve(valve: FakeValve, manner: Manner) {
       Valves.record(heard)
       of_its_kind = if heard.is_check { Valves.checks_of(valve) } else { Valves.orders_of(valve) }
       tries = of_its_kind.count(other => other.id == heard.id)
-      if tries <= manner.misses { return }
+      if tries <= manner.misses or (heard.is_check and manner.ignores_checks) { return }
       if 0s <= heard.at - Valves.start() - manner.asleep_from < manner.asleep_for { return }
 
       delays = if tries > 1 and manner.retry_delays is some(own) { own } else { manner.delays }
