@@ -6,6 +6,7 @@ import queue
 import sockets { SignalQueue }
 import system
 import tasks
+import ./closure_log { ClosureLog }
 import ./health { Health, Schedule }
 import ./house { House }
 import ./joins { Joins }
@@ -46,23 +47,15 @@ type Watcher {
   house: read House,
   supervisor: Supervisor,
   health: Health,
-  repeats: Repeats,
-  joins: Joins,
+  log: ClosureLog,
   unsent: List<Order> = [],
   outcome: Outcome = :no_alarm,
 }
   claim if @supervisor.is_stopping { @health.is_off() }
-  // Until a listed sensor has reported, there's nothing on record that could hide its line.
+  // A listed sensor's first report is never taken for one that was already handled.
   claim every sensor in @supervisor.heard_while_stopping {
-    @house.zone_of(sensor) is :unlisted or @has_heard(sensor)
+    @house.zone_of(sensor) is :unlisted or @log.has_heard(sensor)
   }
-  claim every _, origin in @repeats.origins { @has_heard(origin.sensor) }
-  claim every sensor, _ in @repeats.confirmed { @has_heard(sensor) }
-  claim every zone: Zone, sensor: Sensor {
-    not @joins.is_member(zone, sensor) or @has_heard(sensor)
-  }
-
-spec fn Watcher.has_heard(self, sensor: Sensor) -> Bool { @joins.last_read.has(sensor) }
 
 // The main has stayed silent, or the socket has failed, during the current call.
 spec fn has_raised_alarm() -> Bool {
@@ -99,9 +92,11 @@ pub fn run(
   claim never uses Health.stop except [Watcher.request_stop]
   claim never uses Health.start_timer except [Watcher.start_timers]
   claim never uses Health.check_deadlines except [Watcher.run_round]
-  claim never uses Repeats.note_start except [Watcher.handle_datagram]
-  claim never uses Repeats.note_confirmation except [Watcher.handle_datagram]
-  claim never uses Joins.note_report except [Watcher.handle_datagram]
+  claim never uses ClosureLog.note_report except [Watcher.handle_datagram]
+  claim never uses ClosureLog.note_confirmation except [Watcher.handle_datagram]
+  claim never uses Repeats.note_start except [ClosureLog.note_report]
+  claim never uses Repeats.note_confirmation except [ClosureLog.note_confirmation]
+  claim never uses Joins.note_report except [ClosureLog.note_report]
 
   // It gives up its port, but only once its last closure has ended.
   claim Udp.close called
@@ -119,8 +114,7 @@ pub fn run(
     supervisor: Supervisor(policy, run: run_number),
     // With a number of their own, checks never share an id with an order.
     health: Health(house, schedule, policy, run: run_number + 1),
-    repeats: Repeats(quiet_repeats),
-    joins: Joins(quiet_repeats),
+    log: ClosureLog(quiet_repeats),
   }
 
   with Receipts = queue.Queue<Receipt>.new(system.no_limit),
@@ -454,56 +448,31 @@ fn Watcher.handle_datagram(edit self, datagram: [u8]) {
     identical(@supervisor, old @supervisor)
   }
 
-  // Repeats are judged by each start and each confirmation, once, at the time that it's read.
-  claim Repeats.note_start.calls.size
-    == if Supervisor.report_leak returned :start(_) { 1 } else { 0 }
-  claim before Repeats.note_start(_, zone, sensor, now) {
-    Supervisor.report_leak(_, zone, sensor) returned :start(_) and Clock.monotonic returned now
-  }
-
-  claim (Repeats.note_confirmation called) == (Supervisor.confirm returned some(_))
-  claim before Repeats.note_confirmation(_, zone, valve, now) {
-    Clock.monotonic returned now
-      and any Supervisor.confirm(_, order) returned ended { ended == zone and order.valve == valve }
-  }
-
-  // Joins are judged by each report, once, at the time that it's read.
-  claim Joins.note_report.calls.size == Supervisor.report_leak.calls.size
-  claim before Joins.note_report(_, zone, sensor, decision, now) {
+  // The log hears of each report, once, and of each confirmation, at the time that it's read.
+  claim ClosureLog.note_report.calls.size == Supervisor.report_leak.calls.size
+  claim before ClosureLog.note_report(_, zone, sensor, decision, now) {
     Supervisor.report_leak(_, zone, sensor) returned decision and Clock.monotonic returned now
   }
 
-  // Only a repeat leaves out its LEAK line, or its branch valve's CLOSED line. The only other LEAK
-  // lines are for sensors that join.
-  claim every Supervisor.report_leak(_, zone, sensor) returned decision {
-    (report.leak(zone, sensor) called)
-      == if decision is :start(_) {
-        not @repeats.is_repeat(zone)
-      } else {
-        Joins.note_report returned true
-      }
+  claim (ClosureLog.note_confirmation called) == (Supervisor.confirm returned some(_))
+  claim before ClosureLog.note_confirmation(_, zone, order, now) {
+    Clock.monotonic returned now
+      and any Supervisor.confirm(_, reply) returned ended { ended == zone and reply == order }
   }
 
   // A listed sensor's first report is always named.
   claim every sensor: Sensor {
-    (old self).has_heard(sensor)
-      or not @has_heard(sensor)
+    (old @log).has_heard(sensor)
+      or not @log.has_heard(sensor)
       or Supervisor.report_leak(sensor: sensor) called
   }
 
   claim after Supervisor.report_leak(_, zone, sensor) returned _ {
-    zone is :unlisted or (old self).has_heard(sensor) or report.leak(zone, sensor) called
+    zone is :unlisted or (old @log).has_heard(sensor) or report.leak(zone, sensor) called
   }
 
   claim after Supervisor.report_leak(_, zone, _) returned decision {
     Watcher.carry_out(_, zone, decision) called
-  }
-
-  claim every Supervisor.confirm(_, order) returned ended {
-    if ended is some(zone) {
-      (report.confirmation(zone, order) called)
-        == (order.valve is :main or not @repeats.is_repeat(zone))
-    }
   }
 
   claim @has_queued_decisions(old self)
@@ -516,20 +485,11 @@ fn Watcher.handle_datagram(edit self, datagram: [u8]) {
       if sensor is :named(name) { @health.note_leak(name) }
       zone = @house.zone_of(sensor)
       decision = @supervisor.report_leak(zone, sensor)
-      now = Clock.monotonic()
-      if decision is :start(_) {
-        @repeats.note_start(zone, sensor, now)
-        if not @repeats.is_repeat(zone) { report.leak(zone, sensor) }
-      }
-
-      if @joins.note_report(zone, sensor, decision, now) { report.leak(zone, sensor) }
+      @log.note_report(zone, sensor, decision, Clock.monotonic())
       @carry_out(zone, decision)
     }
     :closed(order) => match @supervisor.confirm(order) {
-      some(zone) => {
-        @repeats.note_confirmation(zone, order.valve, Clock.monotonic())
-        if order.valve is :main or not @repeats.is_repeat(zone) { report.confirmation(zone, order) }
-      }
+      some(zone) => @log.note_confirmation(zone, order, Clock.monotonic())
       none => report.stale_reply(order)
     }
     :alive(name, battery) => @health.note_alive(name, battery)
@@ -575,19 +535,10 @@ fn Watcher.check_deadlines(edit self, now: MonotonicTime) {
 }
 
 fn Watcher.carry_out(edit self, zone: Zone, decision: Decision) {
-  claim (Output.add called) == match decision {
-    :start(_) | :retry(_, _) | :escalate(_) => not @repeats.is_repeat(zone)
-    :alarm(_) | :already_handled => true
-    :already_closing => false
-  }
+  claim ClosureLog.note_decision.calls.size == 1
+  claim ClosureLog.note_decision(_, zone, decision) called
 
   if decision.order_to_send() is some(order) { @unsent.push(order) }
   if decision is :alarm(_) { @outcome = :alarm_raised }
-  if is_always_printed(decision) or not @repeats.is_repeat(zone) { report.decision(zone, decision) }
-}
-
-// Even a repeat raises a clear alarm, since someone may have reopened the valve.
-table is_always_printed(decision: Decision) -> Bool {
-  :alarm(_) or :already_handled                                 => true
-  :start(_) or :retry(_, _) or :escalate(_) or :already_closing => false
+  @log.note_decision(zone, decision)
 }
