@@ -76,6 +76,7 @@ pub fn ClosureLog.note_report(
 }
 
 pub fn ClosureLog.note_decision(self, zone: Zone, decision: Decision) {
+  claim report.leak never called
   claim (Output.add called) == match decision {
     :start(_) | :retry(_, _) | :escalate(_) => not @repeats.is_repeat(zone)
     :alarm(_) | :already_handled => true

@@ -85,18 +85,27 @@ pub fn run(
 ) -> Outcome {
   claim Watcher.run_until_stopped returned _
   claim (result is :alarm_raised) == has_raised_alarm()
+
+  // Each of these happens by one route, whose own claims say when.
   claim never uses Udp.send except [send, send_check]
-  claim never uses Supervisor.report_leak except [Watcher.handle_datagram]
-  claim never uses Supervisor.confirm except [Watcher.handle_datagram]
+  claim never uses Watcher.handle_leak except [Watcher.handle_datagram]
+  claim never uses Watcher.handle_closed except [Watcher.handle_datagram]
+  claim never uses Supervisor.report_leak except [Watcher.handle_leak]
+  claim never uses Supervisor.confirm except [Watcher.handle_closed]
   claim never uses Supervisor.check_deadline except [Watcher.check_deadlines]
+  claim never uses Health.note_leak except [Watcher.handle_leak]
   claim never uses Health.stop except [Watcher.request_stop]
   claim never uses Health.start_timer except [Watcher.start_timers]
   claim never uses Health.check_deadlines except [Watcher.run_round]
-  claim never uses ClosureLog.note_report except [Watcher.handle_datagram]
-  claim never uses ClosureLog.note_confirmation except [Watcher.handle_datagram]
+  claim never uses ClosureLog.note_report except [Watcher.handle_leak]
+  claim never uses ClosureLog.note_confirmation except [Watcher.handle_closed]
   claim never uses Repeats.note_start except [ClosureLog.note_report]
   claim never uses Repeats.note_confirmation except [ClosureLog.note_confirmation]
   claim never uses Joins.note_report except [ClosureLog.note_report]
+  claim never uses report.leak except [ClosureLog.print]
+  claim never uses report.confirmation except [ClosureLog.print]
+  claim never uses report.decision except [ClosureLog.print]
+  claim never uses ClosureLog.note_decision except [Watcher.carry_out]
 
   // It gives up its port, but only once its last closure has ended.
   claim Udp.close called
@@ -417,62 +426,28 @@ fn Watcher.handle_datagram(edit self, datagram: [u8]) {
   // Every datagram whose first word is `leak` counts as a leak, and no other does.
   claim (Supervisor.report_leak called) == protocol.first_word_is_leak(datagram)
 
-  // The supervisor hears of a leak in the sensor's own zone.
-  claim before Supervisor.report_leak(_, zone, heard) {
-    protocol.parse(datagram) is some(:leak(sensor))
-      and heard == sensor
-      and zone == (old @house).zone_of(sensor)
-  }
-
-  // It hears of a reply just as the valve wrote it.
-  claim if protocol.parse(datagram) is some(:closed(_)) { Supervisor.confirm called }
-  claim before Supervisor.confirm(_, order) { protocol.parse(datagram) == :closed(order) }
-
-  // A device gets the credit for its own well-formed messages, and for no others.
+  // A message goes to the handler for its kind. An `alive` or a `ready` leaves the closures alone.
   claim match protocol.parse(datagram) {
-    some(:leak(:named(_))) => Health.note_leak called
-    some(:alive(_, _)) => Health.note_alive called
-    some(:ready(_)) => Health.note_ready called
-    else => identical(@health, old @health)
+    some(:leak(_)) => Watcher.handle_leak.calls.size == 1
+    some(:closed(_)) => Watcher.handle_closed called and identical(@health, old @health)
+    some(:alive(_, _)) => Health.note_alive called and identical(@supervisor, old @supervisor)
+    some(:ready(_)) => Health.note_ready called and identical(@supervisor, old @supervisor)
+    none => identical(self, old self)
   }
 
-  claim before Health.note_leak(_, name) { protocol.parse(datagram) == :leak(:named(name)) }
+  // A handler hears only of its own kind, and just as the device wrote it.
+  claim before Watcher.handle_leak(_, sensor) { protocol.parse(datagram) == :leak(sensor) }
+  claim before Watcher.handle_closed(_, order) { protocol.parse(datagram) == :closed(order) }
+  claim before Health.note_ready(_, check) { protocol.parse(datagram) == :ready(check) }
   claim before Health.note_alive(_, name, battery) {
     protocol.parse(datagram) == :alive(name, battery)
   }
 
-  claim before Health.note_ready(_, check) { protocol.parse(datagram) == :ready(check) }
-
-  // Such messages leave the closures alone.
-  claim if protocol.parse(datagram) is some(:alive(_, _) | :ready(_)) {
-    identical(@supervisor, old @supervisor)
-  }
-
-  // The log hears of each report, once, and of each confirmation, at the time that it's read.
-  claim ClosureLog.note_report.calls.size == Supervisor.report_leak.calls.size
-  claim before ClosureLog.note_report(_, zone, sensor, decision, now) {
-    Supervisor.report_leak(_, zone, sensor) returned decision and Clock.monotonic returned now
-  }
-
-  claim (ClosureLog.note_confirmation called) == (Supervisor.confirm returned some(_))
-  claim before ClosureLog.note_confirmation(_, zone, order, now) {
-    Clock.monotonic returned now
-      and any Supervisor.confirm(_, reply) returned ended { ended == zone and reply == order }
-  }
-
-  // A listed sensor's first report is always named.
+  // No sensor counts as heard without a report of its own, which would cost it its first line.
   claim every sensor: Sensor {
     (old @log).has_heard(sensor)
       or not @log.has_heard(sensor)
       or Supervisor.report_leak(sensor: sensor) called
-  }
-
-  claim after Supervisor.report_leak(_, zone, sensor) returned _ {
-    zone is :unlisted or (old @log).has_heard(sensor) or report.leak(zone, sensor) called
-  }
-
-  claim after Supervisor.report_leak(_, zone, _) returned decision {
-    Watcher.carry_out(_, zone, decision) called
   }
 
   claim @has_queued_decisions(old self)
@@ -481,20 +456,64 @@ fn Watcher.handle_datagram(edit self, datagram: [u8]) {
 
   message = protocol.parse(datagram) else return report.unreadable_message()
   match message {
-    :leak(sensor) => {
-      if sensor is :named(name) { @health.note_leak(name) }
-      zone = @house.zone_of(sensor)
-      decision = @supervisor.report_leak(zone, sensor)
-      @log.note_report(zone, sensor, decision, Clock.monotonic())
-      @carry_out(zone, decision)
-    }
-    :closed(order) => match @supervisor.confirm(order) {
-      some(zone) => @log.note_confirmation(zone, order, Clock.monotonic())
-      none => report.stale_reply(order)
-    }
+    :leak(sensor) => @handle_leak(sensor)
+    :closed(order) => @handle_closed(order)
     :alive(name, battery) => @health.note_alive(name, battery)
     :ready(check) => @health.note_ready(check)
   }
+}
+
+fn Watcher.handle_leak(edit self, sensor: Sensor) {
+  // The supervisor hears of it once, in the sensor's own zone, and its decision is carried out.
+  claim Supervisor.report_leak.calls.size == 1
+  claim before Supervisor.report_leak(_, zone, heard) {
+    heard == sensor and zone == (old @house).zone_of(sensor)
+  }
+
+  claim after Supervisor.report_leak(_, zone, _) returned decision {
+    Watcher.carry_out(_, zone, decision) called
+  }
+
+  // Only a well-formed report shows that a sensor works.
+  claim if sensor is :named(_) { Health.note_leak called } else { identical(@health, old @health) }
+  claim before Health.note_leak(_, name) { sensor == :named(name) }
+
+  // The log hears of the report once, at the time that it's read.
+  claim ClosureLog.note_report.calls.size == 1
+  claim before ClosureLog.note_report(_, zone, heard, decision, now) {
+    Supervisor.report_leak(_, zone, heard) returned decision and Clock.monotonic returned now
+  }
+
+  // A listed sensor's first report is always named.
+  claim after Supervisor.report_leak(_, zone, _) returned _ {
+    zone is :unlisted or (old @log).has_heard(sensor) or report.leak(zone, sensor) called
+  }
+
+  claim @has_queued_decisions(old self)
+  claim @has_noted_alarms(old self)
+  claim @keeps_checking(old self)
+
+  if sensor is :named(name) { @health.note_leak(name) }
+  zone = @house.zone_of(sensor)
+  decision = @supervisor.report_leak(zone, sensor)
+  @log.note_report(zone, sensor, decision, Clock.monotonic())
+  @carry_out(zone, decision)
+}
+
+fn Watcher.handle_closed(edit self, order: Order) {
+  claim Supervisor.confirm called
+  claim before Supervisor.confirm(_, heard) { heard == order }
+
+  // The log hears just of a reply that ends a closure, at the time that it's read.
+  claim (ClosureLog.note_confirmation called) == (Supervisor.confirm returned some(_))
+  claim before ClosureLog.note_confirmation(_, zone, heard, now) {
+    heard == order
+      and Clock.monotonic returned now
+      and any Supervisor.confirm(_, _) returned ended { ended == zone }
+  }
+
+  zone = @supervisor.confirm(order) else return report.stale_reply(order)
+  @log.note_confirmation(zone, order, Clock.monotonic())
 }
 
 fn Watcher.check_deadlines(edit self, now: MonotonicTime) {
