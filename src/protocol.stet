@@ -36,7 +36,8 @@ pub Valve is Shown {
 // before a restart can't pass for a new one. `number` counts the orders of that run.
 pub data Order { valve: Valve, run: u64, number: u64 }
 
-// Asks a valve to answer without moving. Its id is written like an order's.
+// Asks a valve to answer without moving. Its id is written like an order's, but it's a type of its
+// own so that neither can be passed for the other.
 pub data Check { valve: Valve, run: u64, number: u64 }
 
 pub type Battery = good | low
@@ -57,9 +58,9 @@ pub type Message = leak(Sensor) | closed(Order) | alive(Name, Battery) | ready(C
 
 pub fn Order.message(self) -> Text { "close {@valve} {@id()}\n" }
 
-pub fn Order.id(self) -> Text { "{@run}-{@number}" }
+pub fn Order.id(self) -> Text { format_id(@run, @number) }
 
-pub fn Check.message(self) -> Text { "check {@valve} {@run}-{@number}\n" }
+pub fn Check.message(self) -> Text { "check {@valve} {format_id(@run, @number)}\n" }
 
 pub spec fn first_word_is_leak(datagram: [u8]) -> Bool {
   any start in 0..datagram.size { has_leak_at(datagram, start) }
@@ -126,6 +127,8 @@ pub fn parse(datagram: [u8]) -> Message? {
     else => none
   }
 }
+
+fn format_id(run: u64, number: u64) -> Text { "{run}-{number}" }
 
 fn parse_id(id: Str) -> (u64, u64)? {
   (run, some(number)) = id.cut('-') else return none

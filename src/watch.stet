@@ -11,7 +11,7 @@ import ./health { Health, Schedule }
 import ./house { House }
 import ./joins { Joins }
 import ./output { Output }
-import ./protocol { Check, Order, Sensor }
+import ./protocol { Check, Order, Sensor, Valve }
 import ./repeats { Repeats }
 import ./report
 import ./supervisor { Decision, Policy, Supervisor, Zone }
@@ -25,6 +25,7 @@ const max_datagrams_per_round = 4096
 
 pub type Outcome = no_alarm | trouble_stands | alarm_raised
 
+// What a valve may be sent. Only an order moves it.
 type Request = order(Order) | check(Check)
 
 // A try whose sending has ended, and the time from which its timeout counts.
@@ -87,7 +88,7 @@ pub fn run(
   claim (result is :alarm_raised) == has_raised_alarm()
 
   // Each of these happens by one route, whose own claims say when.
-  claim never uses Udp.send except [send, send_check]
+  claim never uses Udp.send except [send]
   claim never uses Watcher.handle_leak except [Watcher.handle_datagram]
   claim never uses Watcher.handle_closed except [Watcher.handle_datagram]
   claim never uses Supervisor.report_leak except [Watcher.handle_leak]
@@ -142,9 +143,9 @@ pub fn run(
         )
       },
       order => {
-        claim send(order: order) called
+        claim send(request: :order(order)) called
 
-        send(house, socket, order, policy.timeout)
+        send(house, socket, :order(order), policy.timeout)
       },
     ) catch _ {
       panic("a task that sends an order neither panics nor is canceled")
@@ -156,33 +157,46 @@ pub fn run(
   if watcher.health.troubles.is_empty() { :no_alarm } else { :trouble_stands }
 }
 
-// An order that can't be sent uses up a try like one that's lost, so it too leads to the main.
-fn send(house: House, socket: net.Socket, order: Order, timeout: Duration) {
+// A request that can't be sent uses up a try like one that's lost, so an order still leads to the
+// main.
+fn send(house: House, socket: net.Socket, request: Request, timeout: Duration) {
   claim Udp.send.calls.size == 1
   claim before Udp.send(_, host, port, bytes) {
-    house.addresses.get(order.valve) is some(own)
-      and host == own.host
-      and port == own.port
-      and bytes == order.message()
+    match request {
+      :order(order) => is_address_of(house, order.valve, host, port) and bytes == order.message()
+      :check(check) => is_address_of(house, check.valve, host, port) and bytes == check.message()
+    }
   }
 
-  // Without its receipt, a try would never time out.
-  claim leave_receipt(request: :order(order)) called
+  // A check can't be taken for an order.
+  claim before Udp.send(_, _, _, bytes) { request is :order(_) or not bytes.starts_with("close") }
 
-  // A valve's time starts only once its order has left.
+  // Without its receipt, a try would never time out.
+  claim leave_receipt(request: request) called
+
+  // A valve's time starts only once the request has left.
   claim before leave_receipt(_, since) {
     Udp.send returned _ and after Udp.send returned :sent { Clock.monotonic returned since }
   }
 
-  address = house.address_of(order.valve)
+  (address, message) = match request {
+    :order(order) => (house.address_of(order.valve), order.message())
+    :check(check) => (house.address_of(check.valve), check.message())
+  }
+
   began = Clock.monotonic()
-  outcome =
-    tasks.limit_waits(timeout, () => Udp.send(socket, address.host, address.port, order.message()))
-  if outcome is :sent { return leave_receipt(:order(order), Clock.monotonic()) }
+  outcome = tasks.limit_waits(timeout, () => Udp.send(socket, address.host, address.port, message))
+  if outcome is :sent { return leave_receipt(request, Clock.monotonic()) }
+
+  // A check that fails prints nothing, since it will be a trouble if its other tries fail too.
+  if request is :order(order) { report.send_failed(order) }
 
   // The time that it hung counts, or a dead link would put off the main.
-  report.send_failed(order)
-  leave_receipt(:order(order), began)
+  leave_receipt(request, began)
+}
+
+spec fn is_address_of(house: House, valve: Valve, host: Host, port: net.Port) -> Bool {
+  house.addresses.get(valve) is some(own) and host == own.host and port == own.port
 }
 
 // Returns once the queue is closed, without waiting for a send that hangs.
@@ -194,33 +208,13 @@ fn send_checks(house: House, socket: net.Socket, timeout: Duration) {
       if next is :done { tasks.cancel_siblings() }
       next
     },
-    work: check => send_check(house, socket, check, timeout),
+    work: check => {
+      claim send(request: :check(check)) called
+      claim before send(_, _, request, _) { request == :check(check) }
+
+      send(house, socket, :check(check), timeout)
+    },
   )
-}
-
-// A try is timed as an order's is, but one that can't be sent prints nothing.
-fn send_check(house: House, socket: net.Socket, check: Check, timeout: Duration) {
-  claim Udp.send.calls.size == 1
-  claim before Udp.send(_, host, port, bytes) {
-    house.addresses.get(check.valve) is some(own)
-      and host == own.host
-      and port == own.port
-      and bytes == check.message()
-  }
-
-  // A check can't be taken for an order.
-  claim before Udp.send(_, _, _, bytes) { not bytes.starts_with("close") }
-
-  claim leave_receipt(request: :check(check)) called
-  claim before leave_receipt(_, since) {
-    Udp.send returned _ and after Udp.send returned :sent { Clock.monotonic returned since }
-  }
-
-  address = house.address_of(check.valve)
-  began = Clock.monotonic()
-  outcome =
-    tasks.limit_waits(timeout, () => Udp.send(socket, address.host, address.port, check.message()))
-  leave_receipt(:check(check), if outcome is :sent { Clock.monotonic() } else { began })
 }
 
 fn leave_receipt(request: Request, since: MonotonicTime) {
