@@ -1,19 +1,18 @@
 // The event loop. It owns the Supervisor, and waits only for the next event. Anything that could
-// stall, such as sending an order, runs in another task.
+// stall runs in another task: sending.stet sends the orders and checks, and output.stet prints.
 
 import net
-import queue
 import sockets { SignalQueue }
-import system
 import tasks
 import ./closure_log { ClosureLog }
 import ./health { Health, Schedule }
 import ./house { House }
 import ./joins { Joins }
 import ./output { Output }
-import ./protocol { Check, Order, Sensor, Valve }
+import ./protocol { Check, Order, Sensor }
 import ./repeats { Repeats }
 import ./report
+import ./sending { Checks, Receipt, Receipts }
 import ./supervisor { Decision, Policy, Supervisor, Zone }
 
 // No UDP datagram is larger.
@@ -24,25 +23,6 @@ const max_datagram_size = 65_535
 const max_datagrams_per_round = 4096
 
 pub type Outcome = no_alarm | trouble_stands | alarm_raised
-
-// What a valve may be sent. Only an order moves it.
-type Request = order(Order) | check(Check)
-
-// A try whose sending has ended, and the time from which its timeout counts.
-data Receipt { request: Request, since: MonotonicTime }
-
-// The sending tasks leave these for the loop, which takes them all in each round.
-shared port Receipts = queue.Queue<Receipt> { handle }
-
-fn receipts(take request: queue.Request<Receipt>) -> queue.Response<Receipt> {
-  Receipts.handle(request)
-}
-
-// Checks have a queue and tasks of their own, so that no order waits behind one, and a stop can
-// drop them all.
-shared port Checks = queue.Queue<Check> { handle }
-
-fn checks(take request: queue.Request<Check>) -> queue.Response<Check> { Checks.handle(request) }
 
 type Watcher {
   house: read House,
@@ -88,7 +68,7 @@ pub fn run(
   claim (result is :alarm_raised) == has_raised_alarm()
 
   // Each of these happens by one route, whose own claims say when.
-  claim never uses Udp.send except [send]
+  claim never uses Udp.send except [sending.send]
   claim never uses Watcher.handle_leak except [Watcher.handle_datagram]
   claim never uses Watcher.handle_closed except [Watcher.handle_datagram]
   claim never uses Supervisor.report_leak except [Watcher.handle_leak]
@@ -127,100 +107,18 @@ pub fn run(
     log: ClosureLog(quiet_repeats),
   }
 
-  with Receipts = queue.Queue<Receipt>.new(system.no_limit),
-      Checks = queue.Queue<Check>.new(system.no_limit) {
-    queue.Queue<Order>.new(64).feed_workers(
-      max_tasks: tasks.unlimited,
-      start_sending => {
-        _ = tasks.all(
-          () => {
-            watcher.run_until_stopped(socket, signals, start_sending)
+  with Receipts = sending.new_queue<Receipt>(), Checks = sending.new_queue<Check>() {
+    sending.send_during(house, socket, policy.timeout, start_sending => {
+      watcher.run_until_stopped(socket, signals, start_sending)
 
-            // A new copy mustn't wait for the last lines, or for a retry that's still being sent.
-            Udp.close(socket)
-          },
-          () => send_checks(house, socket, policy.timeout),
-        )
-      },
-      order => {
-        claim send(request: :order(order)) called
-
-        send(house, socket, :order(order), policy.timeout)
-      },
-    ) catch _ {
-      panic("a task that sends an order neither panics nor is canceled")
-    }
+      // A new copy mustn't wait for the last lines, or for a retry that's still being sent.
+      Udp.close(socket)
+    })
   }
 
   report.stopped()
   if watcher.outcome is :alarm_raised { return :alarm_raised }
   if watcher.health.troubles.is_empty() { :no_alarm } else { :trouble_stands }
-}
-
-// A request that can't be sent uses up a try like one that's lost, so an order still leads to the
-// main.
-fn send(house: House, socket: net.Socket, request: Request, timeout: Duration) {
-  claim Udp.send.calls.size == 1
-  claim before Udp.send(_, host, port, bytes) {
-    match request {
-      :order(order) => is_address_of(house, order.valve, host, port) and bytes == order.message()
-      :check(check) => is_address_of(house, check.valve, host, port) and bytes == check.message()
-    }
-  }
-
-  // A check can't be taken for an order.
-  claim before Udp.send(_, _, _, bytes) { request is :order(_) or not bytes.starts_with("close") }
-
-  // Without its receipt, a try would never time out.
-  claim leave_receipt(request: request) called
-
-  // A valve's time starts only once the request has left.
-  claim before leave_receipt(_, since) {
-    Udp.send returned _ and after Udp.send returned :sent { Clock.monotonic returned since }
-  }
-
-  (address, message) = match request {
-    :order(order) => (house.address_of(order.valve), order.message())
-    :check(check) => (house.address_of(check.valve), check.message())
-  }
-
-  began = Clock.monotonic()
-  outcome = tasks.limit_waits(timeout, () => Udp.send(socket, address.host, address.port, message))
-  if outcome is :sent { return leave_receipt(request, Clock.monotonic()) }
-
-  // A check that fails prints nothing, since it will be a trouble if its other tries fail too.
-  if request is :order(order) { report.send_failed(order) }
-
-  // The time that it hung counts, or a dead link would put off the main.
-  leave_receipt(request, began)
-}
-
-spec fn is_address_of(house: House, valve: Valve, host: Host, port: net.Port) -> Bool {
-  house.addresses.get(valve) is some(own) and host == own.host and port == own.port
-}
-
-// Returns once the queue is closed, without waiting for a send that hangs.
-fn send_checks(house: House, socket: net.Socket, timeout: Duration) {
-  tasks.workers<Check>(
-    max_tasks: tasks.unlimited,
-    next: () => {
-      next = queue.pop(checks)
-      if next is :done { tasks.cancel_siblings() }
-      next
-    },
-    work: check => {
-      claim send(request: :check(check)) called
-      claim before send(_, _, request, _) { request == :check(check) }
-
-      send(house, socket, :check(check), timeout)
-    },
-  )
-}
-
-fn leave_receipt(request: Request, since: MonotonicTime) {
-  if not queue.try_put(receipts, Receipt { request, since }) {
-    panic("the queue of receipts has no limit, and is never closed")
-  }
 }
 
 fn Watcher.run_until_stopped(
@@ -271,20 +169,18 @@ fn Watcher.run_round(
   claim before Health.check_deadlines(_, now) { Watcher.handle_waiting_datagrams returned now }
 
   // The orders that are handed over to be sent are just those that this round decided on.
-  claim every order: Order { not was_decided(order) or hand_over(order) called }
-  claim before hand_over(order, _) { was_decided(order) }
+  claim every order: Order { not was_decided(order) or sending.hand_over(order) called }
+  claim before sending.hand_over(order, _) { was_decided(order) }
   claim @unsent.is_empty()
   claim @has_noted_alarms(old self)
   claim @keeps_checking(old self)
 
   @handle_next_event(socket, signals)
   read_until = @catch_up(socket)
-  hand_over_all(replace(edit @unsent, []), start_sending)
+  sending.hand_over_orders(replace(edit @unsent, []), start_sending)
 
   // This comes last, so that the round's orders don't wait for it.
-  for check in @health.check_deadlines(read_until) {
-    if not queue.try_put(checks, check) { panic("no check is decided on after a stop") }
-  }
+  sending.hand_over_checks(@health.check_deadlines(read_until))
 }
 
 // Returns the time up to which messages have been read.
@@ -303,16 +199,6 @@ fn Watcher.catch_up(edit self, socket: net.Socket) -> MonotonicTime {
   now = @handle_waiting_datagrams(socket)
   @check_deadlines(now)
   now
-}
-
-fn hand_over_all(orders: [Order], start_sending: fn(take Order) -> Bool) {
-  claim every order in orders { hand_over(order) called }
-
-  for order in orders { hand_over(order, start_sending) }
-}
-
-fn hand_over(order: Order, start_sending: fn(take Order) -> Bool) {
-  if not start_sending(order) { panic("nothing cancels the event loop") }
 }
 
 // The supervisor has decided on this order, or on another try of it, during the current call.
@@ -350,7 +236,7 @@ fn Watcher.handle_next_event(edit self, socket: net.Socket, signals: SignalQueue
   (received, signal, _) = tasks.race(
     () => Udp.receive(socket, edit datagram, max_datagram_size),
     () => signals.next(wait: time_left),
-    () => queue.wait_for_item(receipts),
+    () => sending.wait_for_receipt(),
   )
 
   match received {
@@ -368,16 +254,19 @@ fn Watcher.handle_next_event(edit self, socket: net.Socket, signals: SignalQueue
   if signal is not none { @request_stop() }
 }
 
+// Stands in for the round's wait when the socket has failed. Such a socket may fail again at once,
+// so the loop would spin, and print an alarm each time round. Receipts still have to be taken,
+// since a try has no deadline until then.
 fn Watcher.sleep_until_deadline(edit self) {
   loop {
     time_left = @supervisor.next_deadline() - Clock.monotonic()
-    if not tasks.limit_waits(time_left, () => queue.wait_for_item(receipts)) { return }
+    if not tasks.limit_waits(time_left, () => sending.wait_for_receipt()) { return }
     @start_timers()
   }
 }
 
 fn Watcher.start_timers(edit self) {
-  for receipt in queue.drain(receipts) {
+  for receipt in sending.take_receipts() {
     match receipt.request {
       :order(order) => @supervisor.start_timer(order, receipt.since)
       :check(check) => @health.start_timer(check, receipt.since)
@@ -388,8 +277,7 @@ fn Watcher.start_timers(edit self) {
 fn Watcher.request_stop(edit self) {
   @supervisor.request_stop()
   @health.stop()
-  _ = queue.drain(checks)
-  queue.close(checks)
+  sending.drop_checks()
   report.stopping(@supervisor.pending_zones().size)
 }
 
