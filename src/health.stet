@@ -257,7 +257,7 @@ fn Health.check_valves(edit self, now: MonotonicTime) -> List<Check> {
 
 fn begin(edit troubles: Set<Trouble>, trouble: Trouble) {
   claim (report.trouble_began(trouble) called) == not (old troubles).has(trouble)
-  claim (Output.add(urgency: :trouble) called) == not (old troubles).has(trouble)
+  claim (Output.add(kind: :trouble) called) == not (old troubles).has(trouble)
 
   if troubles.add(trouble) { report.trouble_began(trouble) }
 }
@@ -266,7 +266,7 @@ fn end(edit troubles: Set<Trouble>, trouble: Trouble) {
   proved require trouble is not :unlisted(_)
 
   claim (report.trouble_ended(trouble) called) == (old troubles).has(trouble)
-  claim (Output.add(urgency: :trouble) called) == (old troubles).has(trouble)
+  claim (Output.add(kind: :trouble) called) == (old troubles).has(trouble)
 
   if troubles.swap_remove(trouble) { report.trouble_ended(trouble) }
 }

@@ -1,5 +1,6 @@
 // Prints from tasks of its own, so that a paused terminal, a full pipe or a reader that has gone
-// away never keeps a valve open. Urgent lines go to standard error too, in case that has happened.
+// away never keeps a valve open. Alarms and troubles go to standard error too, in case that has
+// happened.
 
 import exec
 import io
@@ -14,80 +15,86 @@ const exit_grace = 5s
 
 const changed = tasks.Notify.new()
 
-// A line is urgent if it's an alarm, or says that a trouble has begun or ended. One that says that
-// the main has closed is kept as those are, but only for standard output.
-pub type Urgency = routine | main_closed | trouble | alarm
+// Whether a line is kept however many are waiting, and whether it's copied to standard error.
+pub table LineKind | is_always_kept: Bool | is_copied: Bool {
+  routine          | false                | false
+  main_closed      | true                 | false
+  trouble          | true                 | true  // A trouble has begun or ended.
+  alarm            | true                 | true
+}
 
 pub shared port Output = Backlog {
   add,
-  take_text,
-  take_urgent,
+  take_for_stdout,
+  take_for_stderr,
   close,
-  is_empty,
-  has_urgent,
+  has_for_stdout,
+  has_for_stderr,
   is_closed,
-  has_dropped_any,
+  has_left_out_any,
 }
 
 pub type Backlog {
-  lines: List<Text> = [],   // for standard output
-  urgent: List<Text> = [],  // for standard error
-  dropped: Int = 0,         // since the lines were last taken
-  has_ever_dropped: Bool = false,
+  for_stdout: List<Text> = [],
+  for_stderr: List<Text> = [],
+  left_out: Size = 0,   // How many lines have been left out, in the whole run.
+  announced: Size = 0,  // How many of those a "more left out" line has counted.
   has_ended: Bool = false,
 }
-  claim every method { @has_ever_dropped or not old @has_ever_dropped }
+  claim every method { @left_out >= old @left_out }
 
-pub fn Backlog.add(edit self, line: Str, urgency: Urgency) {
+pub fn Backlog.add(edit self, line: Str, kind: LineKind) {
   // No waiting line is lost, and any but a routine one joins them however many there are.
-  claim (old @lines).is_prefix_of(@lines)
-  claim if urgency is :alarm | :trouble | :main_closed { @lines == old @lines + ["{line}\n"] }
-  claim (old @urgent).is_prefix_of(@urgent)
-  claim if urgency is :alarm | :trouble { @urgent == old @urgent + ["{line}\n"] }
-  claim if urgency is :routine | :main_closed { @urgent == old @urgent }
+  claim (old @for_stdout).is_prefix_of(@for_stdout)
+  claim if kind is :alarm | :trouble | :main_closed {
+    @for_stdout == old @for_stdout + ["{line}\n"]
+  }
+
+  claim (old @for_stderr).is_prefix_of(@for_stderr)
+  claim if kind is :alarm | :trouble { @for_stderr == old @for_stderr + ["{line}\n"] }
+  claim if kind is :routine | :main_closed { @for_stderr == old @for_stderr }
 
   // A line that's left out is never forgotten.
-  claim @lines == old @lines + ["{line}\n"] or @has_ever_dropped
+  claim @for_stdout == old @for_stdout + ["{line}\n"] or @left_out > 0
 
-  if urgency is :alarm | :trouble { @urgent.push("{line}\n") }
-  if urgency is not :routine or @lines.size < max_waiting_lines {
-    @lines.push("{line}\n")
+  if kind.is_copied { @for_stderr.push("{line}\n") }
+  if kind.is_always_kept or @for_stdout.size < max_waiting_lines {
+    @for_stdout.push("{line}\n")
   } else {
-    @dropped += 1
-    @has_ever_dropped = true
+    @left_out += 1
   }
 
   changed.wake_all()
 }
 
-fn Backlog.take_text(edit self) -> Text {
-  var text = @lines.join("")
-  if @dropped > 0 {
-    text.add("({@dropped} more left out, because the output was read too slowly)\n")
+fn Backlog.take_for_stdout(edit self) -> Text {
+  var text = @for_stdout.join("")
+  if @left_out > @announced {
+    text.add("({@left_out - @announced} more left out, because the output was read too slowly)\n")
   }
 
-  @lines.clear()
-  @dropped = 0
+  @for_stdout.clear()
+  @announced = @left_out
   text
 }
 
-fn Backlog.take_urgent(edit self) -> Text { replace(edit @urgent, []).join("") }
+fn Backlog.take_for_stderr(edit self) -> Text { replace(edit @for_stderr, []).join("") }
 
 fn Backlog.close(edit self) {
   @has_ended = true
   changed.wake_all()
 }
 
-fn Backlog.is_empty(self) -> Bool { @lines.is_empty() }
+fn Backlog.has_for_stdout(self) -> Bool { not @for_stdout.is_empty() }
 
-fn Backlog.has_urgent(self) -> Bool { not @urgent.is_empty() }
+fn Backlog.has_for_stderr(self) -> Bool { not @for_stderr.is_empty() }
 
 fn Backlog.is_closed(self) -> Bool { @has_ended }
 
-fn Backlog.has_dropped_any(self) -> Bool {
-  claim result == @has_ever_dropped
+fn Backlog.has_left_out_any(self) -> Bool {
+  claim result == (@left_out > 0)
 
-  @has_ever_dropped
+  @left_out > 0
 }
 
 default Output = Backlog {}
@@ -102,7 +109,7 @@ pub fn print_during<R: Owned>(work: fn() -> R) -> (R, Bool) {
       outcome
     },
     () => tasks.cancel_when(
-      () => tasks.all(print_until_closed, copy_urgent_until_closed).0,
+      () => tasks.all(print_until_closed, copy_until_closed).0,
       () => {
         _ = changed.wait_until(() => Output.is_closed())
         _ = tasks.sleep(exit_grace)
@@ -114,13 +121,13 @@ pub fn print_during<R: Owned>(work: fn() -> R) -> (R, Bool) {
 // It goes on after a failure, since a disk that's full now may have room for a later alarm.
 fn print_until_closed() -> Bool {
   claim if result {
-    io.write_stdout never failed and last Output.has_dropped_any returned false
+    io.write_stdout never failed and last Output.has_left_out_any returned false
   }
 
   var is_complete = true
-  while changed.wait_until(() => Output.is_closed() or not Output.is_empty()) {
-    if Output.is_empty() { return is_complete and not Output.has_dropped_any() }
-    io.write_stdout(Output.take_text()) catch _ { is_complete = false }
+  while changed.wait_until(() => Output.is_closed() or Output.has_for_stdout()) {
+    if not Output.has_for_stdout() { return is_complete and not Output.has_left_out_any() }
+    io.write_stdout(Output.take_for_stdout()) catch _ { is_complete = false }
   }
 
   false
@@ -128,10 +135,10 @@ fn print_until_closed() -> Bool {
 
 // An ordinary write to standard error would block the whole program while nobody reads it. A
 // failure is ignored, since standard output and the exit code carry the same news.
-fn copy_urgent_until_closed() {
+fn copy_until_closed() {
   :ok(stream) = Exec.standard_stream(:error) else return
-  while changed.wait_until(() => Output.is_closed() or Output.has_urgent()) {
-    if not Output.has_urgent() { return }
-    _ = Net.write(stream, Output.take_urgent())
+  while changed.wait_until(() => Output.is_closed() or Output.has_for_stderr()) {
+    if not Output.has_for_stderr() { return }
+    _ = Net.write(stream, Output.take_for_stderr())
   }
 }

@@ -1,7 +1,7 @@
 // What the homeowner is told: one line for each event.
 
 import ./health { Trouble }
-import ./output { Output, Urgency }
+import ./output { LineKind, Output }
 import ./protocol { Order, Sensor }
 import ./supervisor { Decision, Zone }
 
@@ -28,7 +28,7 @@ pub fn decision(zone: Zone, decided: Decision) {
 }
 
 pub fn confirmation(zone: Zone, order: Order) {
-  claim (Output.add(urgency: :main_closed) called) == (order.valve is :main)
+  claim (Output.add(kind: :main_closed) called) == (order.valve is :main)
 
   say(
     "{label(zone)}: CLOSED {describe(order)}",
@@ -83,4 +83,4 @@ fn label(zone: Zone) -> Text {
 
 fn describe(order: Order) -> Text { "the {order.valve} valve (order {order.id()})" }
 
-fn say(line: Str, urgency: Urgency = :routine) { Output.add("{Clock.now()} {line}", urgency) }
+fn say(line: Str, kind: LineKind = :routine) { Output.add("{Clock.now()} {line}", kind) }

@@ -46,7 +46,7 @@ spec fn has_raised_alarm() -> Bool {
 // An alarm reaches both the outcome and the output, and nothing else changes the outcome.
 spec fn Watcher.has_noted_alarms(self, earlier: Watcher) -> Bool {
   (@outcome is :alarm_raised) == (earlier.outcome is :alarm_raised or has_raised_alarm())
-    and (not has_raised_alarm() or Output.add(urgency: :alarm) called)
+    and (not has_raised_alarm() or Output.add(kind: :alarm) called)
 }
 
 spec fn Watcher.keeps_checking(self, earlier: Watcher) -> Bool {
