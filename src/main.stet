@@ -12,17 +12,18 @@ import ./repeats
 import ./supervisor { Attempts, Policy }
 import ./watch
 
-// Any less, such as 5ms typed for 5s, and a healthy device would pass for a silent one.
-type Timeout = Duration where it >= 100ms, "must be at least 100ms"
+// The TIME of any option. Less is probably a slip, such as 5ms typed for 5s, which would make a
+// healthy device pass for a silent one, or leave --quiet-repeats with nothing to hide.
+type TimeOption = Duration where it >= 100ms, "must be at least 100ms"
 
 // Closes water valves when sensors report leaks.
 data Options {
-  file: cli.File,           // the house's valves and sensors, as JSON
-  timeout: Timeout = 5s,    // how long a valve has to answer each try, 100ms or more
-  tries: Attempts = 3,      // how many times each valve is sent its order
-  check_valves: Timeout?,   // check each valve this long after its last check, 100ms or more
-  check_sensors: Timeout?,  // report a sensor that's silent for this long, 100ms or more
-  quiet_repeats: Timeout?,  // hide a sensor's closure this soon after its last, 100ms or more
+  file: cli.File,              // the house's valves and sensors, as JSON
+  timeout: TimeOption = 5s,    // how long a valve has to answer each try, 100ms or more
+  tries: Attempts = 3,         // how many times each valve is sent its order
+  check_valves: TimeOption?,   // check each valve this long after its last check, 100ms or more
+  check_sensors: TimeOption?,  // report a sensor that's silent for this long, 100ms or more
+  quiet_repeats: TimeOption?,  // hide a sensor's closure this soon after its last, 100ms or more
 }
 
 Options is cli.Cli {
@@ -101,8 +102,10 @@ fn main() -> u8 {
 
 // Gives `work` the signals that ask for a stop.
 fn catch_signals<R: Owned, E>(work: fn(sockets.SignalQueue) -> R fails E) -> R {
-  // Nobody reads this queue, so Ctrl-Z does nothing. It's never released, or either key could still
-  // take effect between the end of `work` and the exit. Stet drops a repeat of the others there.
+  // Nobody reads this queue, and it stays open up to the exit, so Ctrl-Z (:tstp) never does
+  // anything. Ctrl-\ (:quit) is here as well as below, since the queue below closes when `work`
+  // ends, and another press would then kill the program before it could exit with its own code. The
+  // other three don't need this, since Stet drops one that comes again soon after it was received.
   _ = Signals.open_queue([:tstp, :quit]) else panic("main's own task can catch these")
   sockets.receive_signals([:int, :quit, :term, :hup], work)
 }

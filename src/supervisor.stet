@@ -131,12 +131,12 @@ pub fn Supervisor.report_leak(edit self, zone: Zone, sensor: Sensor) -> Decision
       == ((old @heard_while_stopping).has(other) or (@is_stopping and other == sensor))
   }
 
-  is_repeat = @heard_while_stopping.has(sensor)
+  was_already_heard = @heard_while_stopping.has(sensor)
   if @is_stopping { @heard_while_stopping.add(sensor) }
 
-  // A wet sensor repeats itself. If that restarted the closure, it would never reach the main.
+  // A wet sensor keeps reporting. If that restarted the closure, it would never reach the main.
   if @pending.has(zone) { return :already_closing }
-  if is_repeat { return :already_handled }
+  if was_already_heard { return :already_handled }
 
   valve: Valve = match zone {
     :branch(name) => :branch(name)

@@ -27,7 +27,7 @@ test "a confirmation ends the closure, and the next leak gets a new order" {
   expect supervisor.pending_zones() == [laundry]
 }
 
-test "silence leads to a retry, the main and an alarm, however often the sensor repeats" {
+test "silence leads to a retry, the main and an alarm, however often the sensor reports" {
   var supervisor = new_supervisor()
   _ = supervisor.report_leak(laundry, washer)
   expected: List<Decision> = [

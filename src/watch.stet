@@ -30,7 +30,7 @@ type Watcher {
   health: Health,
   log: ClosureLog,
   unsent: List<Order> = [],
-  outcome: Outcome = :no_alarm,
+  has_raised_alarm: Bool = false,
 }
   claim if @supervisor.is_stopping { @health.is_off() }
   // A listed sensor's first report is never taken for one that was already handled.
@@ -39,14 +39,14 @@ type Watcher {
   }
 
 // The main has stayed silent, or the socket has failed, during the current call.
-spec fn has_raised_alarm() -> Bool {
+spec fn had_cause_for_alarm() -> Bool {
   Supervisor.check_deadline returned some(:alarm(_)) or Udp.receive returned :closed | :malformed
 }
 
-// An alarm reaches both the outcome and the output, and nothing else changes the outcome.
+// An alarm is both printed and remembered for the exit code, and nothing else is remembered as one.
 spec fn Watcher.has_noted_alarms(self, earlier: Watcher) -> Bool {
-  (@outcome is :alarm_raised) == (earlier.outcome is :alarm_raised or has_raised_alarm())
-    and (not has_raised_alarm() or Output.add(kind: :alarm) called)
+  @has_raised_alarm == (earlier.has_raised_alarm or had_cause_for_alarm())
+    and (not had_cause_for_alarm() or Output.add(kind: :alarm) called)
 }
 
 spec fn Watcher.keeps_checking(self, earlier: Watcher) -> Bool {
@@ -65,7 +65,7 @@ pub fn run(
   quiet_repeats: Duration?,
 ) -> Outcome {
   claim Watcher.run_until_stopped returned _
-  claim (result is :alarm_raised) == has_raised_alarm()
+  claim (result is :alarm_raised) == had_cause_for_alarm()
 
   // Each of these happens by one route, whose own claims say when.
   claim never uses Udp.send except [sending.send]
@@ -117,7 +117,7 @@ pub fn run(
   }
 
   report.stopped()
-  if watcher.outcome is :alarm_raised { return :alarm_raised }
+  if watcher.has_raised_alarm { return :alarm_raised }
   if watcher.health.troubles.is_empty() { :no_alarm } else { :trouble_stands }
 }
 
@@ -245,7 +245,7 @@ fn Watcher.handle_next_event(edit self, socket: net.Socket, signals: SignalQueue
     :closed | :malformed => {
       // A supervisor that can't hear protects nobody, so it makes way for a restart.
       report.socket_failed()
-      @outcome = :alarm_raised
+      @has_raised_alarm = true
       @request_stop()
       if not @supervisor.may_exit() { @sleep_until_deadline() }
     }
@@ -440,6 +440,6 @@ fn Watcher.carry_out(edit self, zone: Zone, decision: Decision) {
   claim ClosureLog.note_decision(_, zone, decision) called
 
   if decision.order_to_send() is some(order) { @unsent.push(order) }
-  if decision is :alarm(_) { @outcome = :alarm_raised }
+  if decision is :alarm(_) { @has_raised_alarm = true }
   @log.note_decision(zone, decision)
 }

@@ -154,7 +154,7 @@ test "with every sensor wet, a stop ends within one closure's time, whatever the
   stop_after: Tenths,
 ) {
   in_house(() => with_valves(main_valve.manner(), laundry.manner(), kitchen.manner(), process => {
-    // The sensors repeat every 100 ms, so each zone's last closure starts that soon after the stop.
+    // The sensors report every 100 ms, so each zone's last closure starts that soon after the stop.
     for tenth in 0..=stop_after + 61 {
       for sensor in ["washer", "sink", "attic"] { tell("leak {sensor}") }
       if tenth == stop_after { process.signal(:term) }
@@ -171,7 +171,7 @@ test "with every sensor wet, a stop ends within one closure's time, whatever the
   }))
 }
 
-test "during a stop, a garbled report is a repeat only of the very same bytes" {
+test "during a stop, a garbled report counts as already heard only if its bytes are the very same" {
   long = "leak {"a".repeat(64)}"
   (first, second, closures) = each<(Text, Text, Int)>(
     ("leak washing machine", "leak washing machine", 1),
