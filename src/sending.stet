@@ -39,8 +39,8 @@ pub fn new_queue<T>() -> queue.Queue<T> { queue.Queue<T>.new(system.no_limit) }
 
 // Sends what's handed over while `work` runs, and gives `work` the function that hand_over_orders
 // needs. This returns once `work` has, drop_checks has been called and every order's send has
-// ended.
-pub fn send_during(
+// ended. It's inline only because the claims of its callers then prove several times as fast.
+pub inline fn send_during(
   house: House,
   socket: net.Socket,
   timeout: Duration,
