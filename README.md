@@ -60,7 +60,7 @@ The file is refused if:
 | Option | Default | What it does |
 |-|-|-|
 | `--timeout TIME` | 5s | Gives a valve this long to answer each try. |
-| `--tries N` | 3 | Sends each valve its order up to this many times, and at least once. |
+| `--tries N` | 3 | Sends each valve its order up to this many times. N must be at least 1. |
 | `--check-valves TIME` | off | Checks each valve, the main included, at the start and again TIME after its last check ended. A check has the same tries and timeout as an order. |
 | `--check-sensors TIME` | off | Expects an `alive` or a well-formed leak report from each listed sensor within TIME of its last one, or of the start. |
 | `--quiet-repeats TIME` | off | Hides the lines that a drying floor would keep printing. |
@@ -118,7 +118,8 @@ and ignored.
 Ctrl-C, Ctrl-\\ (SIGQUIT), SIGTERM or SIGHUP asks leakguard to stop, and Ctrl-Z does nothing. It drops its
 checks, but first sees every pending closure through, and a second signal doesn't hurry it. So have a
 service manager wait. A leak that begins meanwhile is seen through too, though each sensor can start only
-one more closure. As soon as the last closure has ended, the port is free for a new copy.
+one more closure, and after that is only logged as `still wet`. As soon as the last closure has ended, the
+port is free for a new copy.
 
 Each event is a line on standard output. Alarms, and `TROUBLE` and `OK` lines, go to standard error too,
 in case the first is stuck or broken. Output that isn't read never holds up a valve.
@@ -191,7 +192,7 @@ without the options. They take Stet's library and the clock on trust, and don't 
 - **An alarm is never hidden or left out.** It joins the lines that wait for both streams, however many
   there are. The exit code is 1 just when the main stayed silent or a wait on the socket failed.
 - **A listed sensor's first report is given a `LEAK` line,** whatever is pending, though a slow reader may
-  miss it. A sensor that joins a closure is given one just when this page says.
+  miss it. A sensor that joins a closure is given one just when this page and NOTES.md say.
 - **A closure is a repeat just when this page says,** and never without `--quiet-repeats`.
 - **No message turns off the checks.** Until a stop, a sensor is reported as silent just when its TIME has
   run out, and a valve just when a check's last try has. An `alive` or a `ready` changes no closure.

@@ -83,6 +83,9 @@ pub fn ClosureLog.note_decision(self, zone: Zone, decision: Decision) {
     :already_closing => false
   }
 
+  // Each alarm is added as one, so that it's never left out.
+  claim if decision is :alarm(_) { Output.add(kind: :alarm) called }
+
   @print(zone, :decision(decision))
 }
 
