@@ -15,13 +15,17 @@ type Line =
   | decision(read Decision)
   | confirmation(read Order)
 
-// Any other closure prints every line. Even a repeat raises a clear alarm, since someone may have
-// reopened the valve.
+// A closure that isn't a repeat prints every line. Even a repeat raises a clear alarm, since
+// someone may have reopened the valve.
 table is_printed_in_repeat(line: Line) -> Bool {
   :starting_leak(_)                              => false
   :joining_leak(_)                               => true
-  :decision(:start(_) | :retry(_, _) | :escalate(_) | :already_closing) => false
-  :decision(:alarm(_) | :already_handled)        => true
+  :decision(:start(_))                           => false  // closing
+  :decision(:retry(_, _))                        => false  // no answer
+  :decision(:escalate(_))                        => false  // out of tries
+  :decision(:alarm(_))                           => true
+  :decision(:already_handled)                    => true   // still wet
+  :decision(:already_closing)                    => false  // This has no words in any closure.
   :confirmation(Order { valve: :branch(_), .. }) => false
   :confirmation(Order { valve: :main, .. })      => true
 }
